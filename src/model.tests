@@ -1,5 +1,6 @@
 // A slow and obvious phone, which shares no logic with the program.
 import ./config { Config, Device, ScreenSize }
+import ./resolve { Outcome }
 import ./resources { Id, Table }
 
 // Keeps the candidates that pass the test, unless none does.
@@ -21,4 +22,18 @@ pub fn chosen_config(whole: Table, device: Device, id: Id) -> Config? {
   left.retain(config => config.density == density)
   if left.size > 1 { panic("the preferences left a tie") }
   left.pop()
+}
+
+pub fn outcome(whole: Table, device: Device, start: Id) -> Outcome {
+  var id = start
+
+  // A chain that's longer than the table must have come back on itself.
+  for _ in 0..=whole.names.size {
+    config = chosen_config(whole, device, id) else return :missing(id)
+    value = whole.sections[config][id]
+    :reference(target) = value else return :found(value)
+    id = target
+  }
+
+  :circular
 }

@@ -1,0 +1,98 @@
+// What each resource finally is on a device, once its references have been followed.
+import ./config { Device }
+import ./resources { Id, Table, Value, Variant }
+
+part proofs/resolve
+
+pub type Outcome =
+  | found(Value)
+  | missing(Id)  // The device accepts no variant of this resource, which may be one referred to.
+  | circular
+
+// Where following at most `steps` references leads. It's `circular` if that isn't enough.
+pub spec fn followed(picks: Map<Id, Variant>, id: Id, steps: Int) -> Outcome {
+  decreases max(steps, 0)
+
+  pick = picks.get(id) else return :missing(id)
+  :reference(target) = pick.value else return :found(pick.value)
+  if steps <= 0 { :circular } else { followed(picks, target, steps - 1) }
+}
+
+pub spec data Steps { count: Int }
+
+// The references from `id` end at this outcome, or it's `circular` and they never end.
+pub spec fn leads_to(picks: Map<Id, Variant>, id: Id, outcome: Outcome) -> Bool {
+  if outcome is :circular {
+    every steps: Steps { followed(picks, id, steps.count) is :circular }
+  } else {
+    any steps: Steps { followed(picks, id, steps.count) == outcome }
+  }
+}
+
+// Resolves every resource that the table names.
+pub fn resolve(resources: Table, device: Device) -> Map<Id, Outcome> {
+  claim every id, _ in resources.names { result.has(id) }
+  claim if resources.picks(device) returns picks {
+    every id, outcome in result { leads_to(picks, id, outcome) }
+  }
+
+  picks = resources.picks(device)
+  var outcomes = Map<Id, Outcome>()
+  for id, _ in resources.names { follow(picks, id, edit outcomes) }
+  outcomes
+}
+
+// Records the outcome of `start` and of each resource on the way, so no chain is walked twice.
+fn follow(picks: Map<Id, Variant>, start: Id, edit outcomes: Map<Id, Outcome>) {
+  proved require every id, outcome in outcomes { leads_to(picks, id, outcome) }
+  claim every id, outcome in outcomes { leads_to(picks, id, outcome) }
+  claim outcomes.has(start) and every id, _ in old outcomes { outcomes.has(id) }
+
+  var path = Set<Id>(), at = start, end = Outcome.circular
+  loop {
+    invariant end is :circular and (at == start or path.has(start))
+    invariant stays_within(picks, path, at)
+    invariant every id in path {
+      every outcome: Outcome {
+        if leads_to(picks, at, outcome) { leads_to(picks, id, outcome) }
+      }
+    }
+
+    if outcomes.get(at) is some(known) {
+      end = known
+      break
+    }
+
+    pick = picks.get(at) else {
+      end = :missing(at)
+      proof ends_after(picks, at, Steps { count: 0 })
+      break
+    }
+
+    :reference(target) = pick.value else {
+      end = :found(pick.value)
+      proof ends_after(picks, at, Steps { count: 0 })
+      break
+    }
+
+    if path.has(at) {
+      prove every steps: Steps { followed(picks, at, steps.count) is :circular } by {
+        cycle_never_ends(picks, path, at, at, steps.count)
+      }
+
+      break
+    }
+
+    proof reference_shares_outcome(picks, at, target)
+    path.add(at)
+    at = target
+  }
+
+  for id in path {
+    invariant every done in path { _rest.has(done) or outcomes.has(done) }
+
+    outcomes[id] = end
+  }
+
+  outcomes[at] = end
+}
