@@ -29,11 +29,16 @@ pub spec fn leads_to(picks: Map<Id, Variant>, id: Id, outcome: Outcome) -> Bool 
   }
 }
 
+pub spec fn resolves_to(resources: Table, device: Device, id: Id, outcome: Outcome) -> Bool {
+  any picks: Map<Id, Variant> {
+    resources.are_picks(device, picks) and leads_to(picks, id, outcome)
+  }
+}
+
 // Resolves every resource that the table names.
 pub fn resolve(resources: Table, device: Device) -> Map<Id, Outcome> {
-  claim every id, _ in resources.names { result.has(id) }
-  claim if resources.picks(device) returns picks {
-    every id, outcome in result { leads_to(picks, id, outcome) }
+  claim every id, _ in resources.names {
+    result.get(id) is some(outcome) and resolves_to(resources, device, id, outcome)
   }
 
   picks = resources.picks(device)

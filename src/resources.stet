@@ -49,18 +49,21 @@ pub spec fn Table.selects(self, device: Device, id: Id, config: Config) -> Bool 
   }
 }
 
-// Returns the variant that the device selects for each resource. A resource is left out if the
-// device accepts none of its variants.
-pub fn Table.picks(self, device: Device) -> Map<Id, Variant> {
-  claim every id, pick in result {
+// `picks` has the variant that the device selects for each resource. It leaves a resource out only
+// if the device accepts none of its variants.
+pub spec fn Table.are_picks(self, device: Device, picks: Map<Id, Variant>) -> Bool {
+  (every id, pick in picks {
     @selects(device, id, pick.config) and @value(id, pick.config) == pick.value
-  }
-
-  claim every id: Id {
-    every config: Config {
-      if @value(id, config) is not none and device.accepts(config) { result.has(id) }
+  })
+    and every id: Id {
+      every config: Config {
+        if @value(id, config) is not none and device.accepts(config) { picks.has(id) }
+      }
     }
-  }
+}
+
+pub fn Table.picks(self, device: Device) -> Map<Id, Variant> {
+  claim @are_picks(device, result)
 
   // Nobody is given another language, or another region's version.
   claim every _, pick in result {

@@ -52,3 +52,42 @@ proof fn still_going_after(picks: Map<Id, Variant>, id: Id, steps: Steps) {
   require leads_to(picks, id, :circular)
   claim followed(picks, id, steps.count) is :circular
 }
+
+pub proof fn same_picks_lead_to_the_same(
+  a: Map<Id, Variant>,
+  b: Map<Id, Variant>,
+  id: Id,
+  from_a: Outcome,
+  from_b: Outcome,
+) {
+  require every i: Id { a.get(i) == b.get(i) }
+  require leads_to(a, id, from_a), leads_to(b, id, from_b)
+
+  claim from_a == from_b
+
+  prove every m: Steps { followed(a, id, m.count) == followed(b, id, m.count) } by {
+    walks_agree(a, b, id, m.count, m.count)
+  }
+
+  prove every m: Steps {
+    every n: Steps { do_agree(a, b, id, m.count, n.count) }
+  } by {
+    walks_agree(a, b, id, m.count, n.count)
+  }
+}
+
+// Two walks give the same outcome if they're as long as each other, or if both get to the end.
+spec fn do_agree(a: Map<Id, Variant>, b: Map<Id, Variant>, id: Id, m: Int, n: Int) -> Bool {
+  followed(a, id, m) == followed(b, id, n)
+    or (m != n and (followed(a, id, m) is :circular or followed(b, id, n) is :circular))
+}
+
+proof fn walks_agree(a: Map<Id, Variant>, b: Map<Id, Variant>, id: Id, m: Int, n: Int) {
+  require every i: Id { a.get(i) == b.get(i) }
+  claim do_agree(a, b, id, m, n)
+  decreases max(m, 0)
+
+  if m > 0 and a.get(id) is some(pick) and pick.value is :reference(target) {
+    walks_agree(a, b, target, m - 1, n - 1)
+  }
+}

@@ -1,0 +1,172 @@
+// Lemmas for the rule that a device resolves the same values from its pieces.
+part of install
+
+// `some_of` only has variants of the whole table, and has all those that the device selects.
+spec fn is_enough(some_of: Table, whole: Table, device: Device) -> Bool {
+  every id: Id {
+    every config: Config {
+      if some_of.value(id, config) is some(value) {
+        whole.value(id, config) == value
+      } else {
+        not whole.selects(device, id, config)
+      }
+    }
+  }
+}
+
+proof fn download_is_enough(
+  whole: Table,
+  divided: Split,
+  device: Device,
+  pieces: [Table],
+  installed: Table,
+) {
+  require divided.is_faithful_to(whole), divided.serves(whole, device)
+  require is_download(divided, device, pieces), is_union(installed, pieces)
+  claim is_enough(installed, whole, device)
+  claim every id, name in whole.names { installed.names.get(id) == name }
+
+  prove every piece in pieces {
+    every key in divided.downloads[device] {
+      if divided.pieces.get(key) == piece { is_copy_of(piece, divided, key) }
+    }
+  } by {
+    equal_piece_is_a_copy(piece, divided, key)
+  }
+
+  prove every piece in pieces {
+    every key in divided.downloads[device] {
+      if divided.pieces.get(key) == piece { is_part_of(piece, whole) }
+    }
+  } by {
+    copy_is_a_part(piece, divided, key, whole)
+  }
+
+  prove every piece in pieces { is_part_of(piece, whole) }
+  prove is_part_of(installed, whole) by { union_of_parts_is_a_part(installed, pieces, whole) }
+  prove every key in divided.downloads[device] {
+    any piece in pieces { is_copy_of(piece, divided, key) }
+  }
+
+  prove every key in divided.downloads[device] { covers(installed, divided, key) } by {
+    union_covers_a_piece(installed, pieces, divided, key)
+  }
+
+  covering_part_is_enough(whole, divided, device, installed)
+}
+
+spec fn is_copy_of(piece: Table, divided: Split, key: Config) -> Bool {
+  divided.pieces.has(key) and piece.names == divided.pieces[key].names and every id: Id {
+    every config: Config { piece.value(id, config) == divided.value(key, id, config) }
+  }
+}
+
+spec fn is_part_of(piece: Table, whole: Table) -> Bool {
+  (every id, name in piece.names { whole.names.get(id) == name }) and every id: Id {
+    every config: Config {
+      if piece.value(id, config) is some(value) { whole.value(id, config) == value }
+    }
+  }
+}
+
+spec fn covers(installed: Table, divided: Split, key: Config) -> Bool {
+  divided.pieces.has(key)
+    and (every id, _ in divided.pieces[key].names { installed.names.has(id) })
+    and every id: Id {
+      every config: Config {
+        if divided.value(key, id, config) is not none { installed.value(id, config) is not none }
+      }
+    }
+}
+
+proof fn equal_piece_is_a_copy(piece: Table, divided: Split, key: Config) {
+  require divided.pieces.get(key) == piece
+  claim is_copy_of(piece, divided, key)
+}
+
+proof fn union_of_parts_is_a_part(installed: Table, pieces: [Table], whole: Table) {
+  require is_union(installed, pieces), every piece in pieces { is_part_of(piece, whole) }
+  claim is_part_of(installed, whole)
+}
+
+proof fn union_covers_a_piece(installed: Table, pieces: [Table], divided: Split, key: Config) {
+  require is_union(installed, pieces), any piece in pieces { is_copy_of(piece, divided, key) }
+  claim covers(installed, divided, key)
+}
+
+// Taking away variants that lost can't change the winner.
+proof fn enough_picks_the_same(
+  whole: Table,
+  installed: Table,
+  device: Device,
+  a: Map<Id, Variant>,
+  b: Map<Id, Variant>,
+) {
+  require is_enough(installed, whole, device)
+  require installed.are_picks(device, a), whole.are_picks(device, b)
+  claim every id: Id { a.get(id) == b.get(id) }
+}
+
+proof fn enough_resolves_the_same(
+  whole: Table,
+  installed: Table,
+  device: Device,
+  id: Id,
+  from_pieces: Outcome,
+  from_whole: Outcome,
+) {
+  require is_enough(installed, whole, device)
+  require resolves_to(installed, device, id, from_pieces),
+    resolves_to(whole, device, id, from_whole)
+  claim from_pieces == from_whole
+
+  prove every a: Map<Id, Variant> {
+    every b: Map<Id, Variant> {
+      if installed.are_picks(device, a)
+          and leads_to(a, id, from_pieces)
+          and whole.are_picks(device, b)
+          and leads_to(b, id, from_whole) {
+        from_pieces == from_whole
+      }
+    }
+  } by {
+    enough_picks_the_same(whole, installed, device, a, b)
+    same_picks_lead_to_the_same(a, b, id, from_pieces, from_whole)
+  }
+}
+
+proof fn copy_is_a_part(piece: Table, divided: Split, key: Config, whole: Table) {
+  require is_copy_of(piece, divided, key), divided.is_faithful_to(whole)
+  claim is_part_of(piece, whole)
+}
+
+proof fn covering_part_is_enough(whole: Table, divided: Split, device: Device, installed: Table) {
+  require divided.serves(whole, device), is_part_of(installed, whole)
+  require every key in divided.downloads[device] { covers(installed, divided, key) }
+  claim is_enough(installed, whole, device)
+
+  prove every id: Id {
+    every config: Config {
+      if whole.selects(device, id, config) { installed.value(id, config) is not none }
+    }
+  } by {
+    selected_is_installed(whole, divided, device, installed, id, config)
+  }
+}
+
+proof fn selected_is_installed(
+  whole: Table,
+  divided: Split,
+  device: Device,
+  installed: Table,
+  id: Id,
+  config: Config,
+) {
+  require divided.serves(whole, device), whole.selects(device, id, config)
+  require every key in divided.downloads[device] { covers(installed, divided, key) }
+  claim installed.value(id, config) is not none
+
+  prove divided.downloads[device].has(home_of(config))
+  prove divided.value(home_of(config), id, config) is not none
+  prove covers(installed, divided, home_of(config))
+}
