@@ -1,0 +1,68 @@
+// The binary file of a whole table or a piece. It has the four bytes "RTB1", the big-endian CRC-32
+// of the rest, and then a Body in Stet's binary format.
+import bytes { Bytes }
+import crc
+import ./config { Config }
+import ./pool { Packed, pack }
+import ./resources { Table }
+
+const magic: [u8] = "RTB1"
+
+// Says which piece a file is. All the pieces of one split have the same `split_id`.
+pub data PieceTag { key: Config, split_id: u64 }
+
+// A whole table has no tag.
+pub data TableFile { tag: PieceTag? = none, resources: Table }
+
+data Body { tag: PieceTag?, packed: Packed }
+Body is Bytes { is_saved = true }
+
+pub table Unreadable | message: Str {
+  not_a_table        | "this isn't a compiled resource table"
+  damaged            | "this table is damaged or incomplete"
+}
+
+pub fn encode(tag: PieceTag?, resources: Table) -> List<u8> {
+  // A table or a piece reads back as it was written, from its own file alone.
+  claim decode(result) == TableFile { tag, resources }
+
+  add_header(bytes.encode(Body { tag, packed: pack(resources) }))
+}
+
+pub fn decode(file: [u8]) -> TableFile { decode_body(check_header(file)) }
+
+fn decode_body(encoded: [u8]) -> TableFile {
+  claim every written: Body {
+    every resources: Table {
+      if bytes.spells(encoded, written) and written.packed.holds(resources) {
+        succeeds and result.tag == written.tag and result.resources == resources
+      }
+    }
+  }
+
+  proof maps_go_by_entries()
+  body = bytes.try_decode<Body>(encoded) else fail Unreadable.damaged
+  prove every written: Body {
+    if bytes.spells(encoded, written) { identical(written, body) }
+  }
+
+  TableFile { tag: body.tag, resources: body.packed.unpack() else fail Unreadable.damaged }
+}
+
+fn add_header(body: [u8]) -> List<u8> {
+  claim check_header(result) == body
+
+  var file = copy magic
+  file.put_be32(crc.crc32(0, body))
+  file.extend(body)
+  file
+}
+
+// Returns what follows the header.
+fn check_header(file: [u8]) -> [u8] {
+  if not file.starts_with(magic) { fail Unreadable.not_a_table }
+  checksum = file.be32(magic.size) else fail Unreadable.damaged
+  body = file[magic.size + 4..]
+  if checksum != crc.crc32(0, body) { fail Unreadable.damaged }
+  body
+}
