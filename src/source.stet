@@ -1,0 +1,79 @@
+// Reading a table's source text, in which each resource is followed by its variants.
+//
+//     0x7f010001 label/greeting
+//       default = "Hello"
+//       fr-CA = "Allô"
+import json
+import ./lines { Line, content_lines }
+import ./qualifiers { parse_config }
+import ./resources { Id, Table, Value }
+
+const name_bytes = ascii_set_where(c => c is 'a'..='z' | 'A'..='Z' | '0'..='9' | '_' | '.' | '/')
+
+pub fn parse(text: Str) -> Table {
+  var whole = Table {}, ids = Map<Text, Id>()
+
+  // Variants are read once every name is known, since a reference may point forward.
+  var variant_lines = List<(Id, Line)>(), current: Id? = none
+  for line in content_lines(text) {
+    if line.text.starts_with("0x") {
+      (id, name) = parse_heading(line)
+      if whole.names.get(id) is some(owner) { fail line.error("{owner} already has this number") }
+      if ids.has(name) { fail line.error("there's already a resource named {name}") }
+      whole.names[id] = name
+      ids[name] = id
+      current = id
+    } else {
+      id = current else fail line.error("expected a resource, as in 0x7f010001 label/greeting")
+      variant_lines.push((id, line))
+    }
+  }
+
+  for (id, line) in variant_lines { add_variant(edit whole, id, line, ids) }
+  whole
+}
+
+fn parse_heading(line: Line) -> (Id, Str) {
+  [number, name] = line.text.words().list() else fail line.error("expected a number and a name")
+  id = parse_hex(number.trim_prefix("0x"))
+    else fail line.error("a resource's number is from 0x0 to 0xffffffff")
+  if not name[0].is_letter() or name.skip(0, name_bytes) < name.size {
+    fail line.error("a name begins with a letter, and has only letters, digits, _, . and /")
+  }
+
+  (id, name)
+}
+
+fn add_variant(edit whole: Table, id: Id, line: Line, ids: Map<Text, Id>) {
+  (left, some(right)) = line.text.cut('=') else fail line.error("expected QUALIFIERS = VALUE")
+  config = parse_config(left.trim()) catch e { fail line.error("{e}") }
+  if whole.has(id, config) {
+    fail line.error("{whole.names[id]} already has this variant")
+  }
+
+  whole.put(id, config, parse_value(right.trim(), line, ids))
+}
+
+fn parse_value(text: Str, line: Line, ids: Map<Text, Id>) -> Value {
+  if text.strip_prefix("@") is some(name) {
+    return :reference(ids.get(name) else fail line.error("there's no resource named {name}"))
+  }
+
+  if text.strip_prefix("#") is some(digits) {
+    return :color(parse_color(digits) else fail line.error("a color is #rrggbb or #rrggbbaa"))
+  }
+
+  quoted = json.try_decode<Text>(text.trim_prefix("icon "))
+    else fail line.error(`expected "a label", icon "a path", #rrggbb or @name`)
+  if text.starts_with("icon ") { :icon(quoted) } else { :label(quoted) }
+}
+
+fn parse_color(digits: Str) -> u32? {
+  match digits.size {
+    6 => parse_hex("{digits}ff")
+    8 => parse_hex(digits)
+    else => none
+  }
+}
+
+fn parse_hex(digits: Str) -> u32? { u32.of(try digits.parse_digits(16)) }

@@ -1,0 +1,48 @@
+import ./config { Config, unqualified }
+import ./lines { LineError }
+import ./samples { french }
+
+test "every kind of value is read, and a reference may point forward" {
+  text = """
+    0x10 title
+      default = @logo
+      fr = "a = \\"b\\" # c\\n"
+    # A comment.
+    0xffffffff logo
+      default = #0A3d62
+      fr = #01020304
+      hdpi = icon "logo.png"
+    """
+  var expected = Table {}
+  expected.names[0x10] = "title"
+  expected.names[0xffffffff] = "logo"
+  expected.put(0x10, unqualified, :reference(0xffffffff))
+  expected.put(0x10, Config { language: french }, :label("a = \"b\" # c\n"))
+  expected.put(0xffffffff, unqualified, :color(0x0a3d62ff))
+  expected.put(0xffffffff, Config { language: french }, :color(0x01020304))
+  expected.put(0xffffffff, Config { density: 240 }, :icon("logo.png"))
+  expect parse(text) == expected
+}
+
+fn complaint(text: Str) -> Text {
+  _ = parse(text) catch e { return "{e.number}: {e.message}" }
+  "accepted"
+}
+
+test "a number, a name or a variant can't be used twice" {
+  expect complaint("0x1 a\n0x01 b") == "2: a already has this number"
+  expect complaint("0x1 a\n0x2 a") == "2: there's already a resource named a"
+  expect complaint("0x1 a\nmdpi = @a\n160dpi = @a") == "3: a already has this variant"
+}
+
+test "a mistake is reported with its line" {
+  expect complaint("fr = @a") == "1: expected a resource, as in 0x7f010001 label/greeting"
+  expect complaint("0x1") == "1: expected a number and a name"
+  expect complaint("0x100000000 a") == "1: a resource's number is from 0x0 to 0xffffffff"
+  expect complaint("0x1 a-b").starts_with("1: a name begins with a letter")
+  expect complaint("0x1 a\n\nfr") == "3: expected QUALIFIERS = VALUE"
+  expect complaint("0x1 a\nfr-ca = @a").starts_with("2: unexpected qualifier 'ca'")
+  expect complaint("0x1 a\nfr = @b") == "2: there's no resource named b"
+  expect complaint("0x1 a\nfr = #fff") == "2: a color is #rrggbb or #rrggbbaa"
+  expect complaint("0x1 a\nfr = \"open").starts_with(`2: expected "a label"`)
+}
