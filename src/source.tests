@@ -1,5 +1,4 @@
 import ./config { Config, unqualified }
-import ./lines { LineError }
 import ./samples { french }
 
 test "every kind of value is read, and a reference may point forward" {

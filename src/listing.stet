@@ -1,0 +1,37 @@
+// Tables as text for people.
+import json
+import printf
+import ./qualifiers { config_text }
+import ./resources { Id, Table, Value }
+
+// Writes a table as source text, in order of number. Only the base has names, so an optional piece
+// is written with numbers alone.
+pub fn source_text(resources: Table) -> Text {
+  var entries = Map<Id, Text>()
+  for id, _ in resources.names { entries[id] = "{id_text(id)} {name_of(resources, id)}\n" }
+  for config, section in resources.sections {
+    qualifiers = config_text(config)
+    for id, value in section {
+      edit entry = entries.get_or_insert_by(id, () => "{id_text(id)}\n")
+      entry.add("  {qualifiers} = {value_text(resources, value)}\n")
+    }
+  }
+
+  entries.keys().sorted().map(id => entries[id]).join("")
+}
+
+fn id_text(id: Id) -> Text { "0x{id.hex(8)}" }
+
+fn name_of(resources: Table, id: Id) -> Text {
+  printf.replace_control_chars(resources.names.get(id) else return id_text(id))
+}
+
+fn value_text(resources: Table, value: Value) -> Text {
+  match value {
+    :label(text) => json.quote(text)
+    :color(color) if color & 0xff == 0xff => "#{(color >> 8).hex(6)}"
+    :color(color) => "#{color.hex(8)}"
+    :icon(path) => "icon {json.quote(path)}"
+    :reference(id) => "@{name_of(resources, id)}"
+  }
+}

@@ -1,0 +1,18 @@
+import ./config { unqualified }
+import ./samples { SampleVariant, table_of }
+import ./source
+
+test "a table reads back from its listing" (variants: List<SampleVariant>, text: Text) {
+  var whole = table_of(variants)
+  whole.put(0, unqualified, :label(text))
+  whole.put(1, unqualified, :icon(text))
+  expect source.parse(source_text(whole)) == whole
+}
+
+test "a piece with no names is listed by number" {
+  var piece = Table {}
+  piece.put(2, unqualified, :reference(1))
+  piece.put(1, unqualified, :color(0x000a0bff))
+  expect source_text(piece)
+    == "0x00000001\n  default = #000a0b\n0x00000002\n  default = @0x00000001\n"
+}
