@@ -22,7 +22,7 @@ pub fn source_text(resources: Table) -> Text {
 
 fn id_text(id: Id) -> Text { "0x{id.hex(8)}" }
 
-fn name_of(resources: Table, id: Id) -> Text {
+pub fn name_of(resources: Table, id: Id) -> Text {
   printf.replace_control_chars(resources.names.get(id) else return id_text(id))
 }
 

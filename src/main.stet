@@ -1,23 +1,35 @@
 // The command line and the files. No other module uses a port.
 import cli
+import file_trees
 import io
 import system
+import ./bundle { Bundle, file_name, split_id_of }
+import ./devices { Listed }
 import ./lines { LineError }
 import ./listing
+import ./report
 import ./source
+import ./split { split }
 import ./table_file { TableFile }
 
 // Divides a compiled table of app resources by language and screen type.
 type Command =
   | compile(source: cli.File, CompileOptions)  // compile source text into a table
-  | dump(file: cli.File)                       // print a table or a piece as text
+  // divide a table, and report what each device downloads
+  | split(whole: cli.File, devices: cli.File, SplitOptions)
+  | dump(file: cli.File)  // print a table or a piece as text
 
 data CompileOptions {
   out: cli.File,  // the table to write
 }
 
+data SplitOptions {
+  out: cli.File?,  // a new folder for the pieces. Without it, nothing is written
+}
+
 Command is cli.Cli
 CompileOptions is cli.Cli { out as "-o --out TABLE" }
+SplitOptions is cli.Cli { out as "-o --out FOLDER" }
 
 table Trouble   | exit_code: u8 {
   invalid_input | 1
@@ -40,6 +52,7 @@ fn main() -> u8 {
 fn run(command: Command) {
   match command {
     :compile(file, options) => compile(file, options.out)
+    :split(whole, list, options) => split_table(whole, list, options.out)
     :dump(file) => print(listing.source_text(read_table(file).resources))
   }
 }
@@ -56,6 +69,22 @@ fn compile(file: cli.File, out: cli.File) {
   io.save(out.path(), table_file.encode(none, whole)) catch e { fail cant_write("{e}") }
 }
 
+fn split_table(whole_file: cli.File, list_file: cli.File, out: cli.File?) {
+  contents = read_bytes(whole_file)
+  TableFile { tag, resources: whole } = decode_table(whole_file, contents)
+  if tag is not none {
+    fail invalid(whole_file, "this is a piece, and not a whole table")
+  }
+
+  listed = read_devices(list_file)
+  targets = listed.map(entry => entry.device)
+
+  shipped = Bundle(split(whole, targets), split_id_of(contents, targets))
+  if out is some(folder) { save_bundle(folder, shipped, listed) }
+  print(report.summary(whole, contents.size, listed, shipped))
+  for warning in report.warnings(whole, targets) { io.print_error("ressplit: warning: {warning}") }
+}
+
 // ## Input and output
 
 fn read_bytes(file: cli.File) -> List<u8> {
@@ -66,9 +95,33 @@ fn read_text(file: cli.File) -> Text {
   read_bytes(file).into_text() else fail invalid(file, "this isn't UTF-8 text")
 }
 
-fn read_table(file: cli.File) -> TableFile {
-  contents = read_bytes(file)
+fn read_table(file: cli.File) -> TableFile { decode_table(file, read_bytes(file)) }
+
+fn decode_table(file: cli.File, contents: [u8]) -> TableFile {
   table_file.decode(contents) catch e { fail invalid(file, e.message) }
+}
+
+fn read_devices(file: cli.File) -> List<Listed> {
+  listed = devices.parse(read_text(file)) catch LineError(e) { fail invalid_line(file, e) }
+  if listed.is_empty() { fail invalid(file, "no device is listed") }
+  listed
+}
+
+// The folder has to be new or empty, so that no piece of an earlier split is left among these.
+fn save_bundle(folder: cli.File, shipped: Bundle, listed: [Listed]) {
+  options = system.TreeOptions {
+    max_total_bytes: system.no_limit,
+    max_entries: system.no_limit,
+    mode: 0o666,
+    allow_empty_target: true,
+  }
+
+  file_trees.save_tree_with(folder.path(), options, (edit tree) => {
+    for key, contents in shipped.files { tree.add_file(file_name(key), add => add(contents)) }
+    tree.add_file("downloads.csv", add => add(shipped.downloads_csv(listed)))
+  }) catch e {
+    fail cant_write("{folder.text()}: {e}")
+  }
 }
 
 fn print(text: Str) {

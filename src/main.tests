@@ -1,16 +1,23 @@
 // These tests run the real main on a simulated machine.
 import server/scenarios {
-  CommandResult, check_all_or_nothing, check_concurrent, read_file, run_command, write_file,
+  CommandResult, check_all_or_nothing, check_concurrent, read_file, read_file_bytes, run_command,
+  write_file,
 }
 
 const bank: Str = embed "../example/bank.txt"
+const device_list: Str = embed "../example/devices.txt"
 
 // Runs a test's commands on a machine that has the example, compiled as bank.rtb.
 fn with_tool(scene: fn()) {
-  scenarios.run(main, autostart: false, files: [("bank.txt", bank)], () => {
-    expect run_command("compile bank.txt -o bank.rtb") == CommandResult {}
-    scene()
-  })
+  scenarios.run(
+    main,
+    autostart: false,
+    files: [("bank.txt", bank), ("devices.txt", device_list)],
+    () => {
+      expect run_command("compile bank.txt -o bank.rtb") == CommandResult {}
+      scene()
+    },
+  )
 }
 
 fn refusal(exit_code: u8, message: Str) -> CommandResult {
@@ -47,5 +54,85 @@ test "a table can be read while it's compiled again" with scenarios {
   with_tool(() => {
     write_file("small.txt", "0x1 a\n")
     check_concurrent("compile small.txt -o bank.rtb", "dump bank.rtb")
+  })
+}
+
+const example_report = """
+  The whole table has 6 resources and 17 variants in 972 bytes.
+
+  PIECE       VARIANTS  BYTES
+  base.rtb           6    354
+  de.rtb             2    212
+  fr.rtb             3    250
+  large.rtb          1     81
+  xhdpi.rtb          1     96
+  xxhdpi.rtb         1     97
+
+  DEVICE           BYTES  OF WHOLE  DOWNLOADS
+  London phone       451       47%  base.rtb xxhdpi.rtb
+  Paris phone        701       73%  base.rtb fr.rtb xxhdpi.rtb
+  Montreal tablet    781       81%  base.rtb fr.rtb large.rtb xhdpi.rtb
+  Berlin phone       662       69%  base.rtb de.rtb xhdpi.rtb
+
+  DROPPED  VARIANTS
+  es              2
+  mdpi            1
+  """
+
+test "split reports each device's downloads, with or without saving them" with scenarios {
+  with_tool(() => {
+    expected = CommandResult { stdout: "{example_report}\n" }
+    expect run_command("split bank.rtb devices.txt") == expected
+    expect run_command("split bank.rtb devices.txt -o out") == expected
+    expect read_file_bytes("out/fr.rtb")?.size == 250
+  })
+}
+
+test "split refuses a piece, and a device list that's wrong or empty" with scenarios {
+  with_tool(() => {
+    expect run_command("split bank.rtb devices.txt -o out").exit_code == 0
+    expect run_command("split out/base.rtb devices.txt")
+      == refusal(1, "out/base.rtb: this is a piece, and not a whole table")
+    expect run_command("split bank.rtb bank.txt")
+      == refusal(1, "bank.txt: line 2: expected NAME = QUALIFIERS")
+    write_file("none.txt", "# Nothing yet.\n")
+    expect run_command("split bank.rtb none.txt") == refusal(1, "none.txt: no device is listed")
+  })
+}
+
+test "split leaves a folder that's in use alone" with scenarios {
+  with_tool(() => {
+    write_file("out/es.rtb", "old")
+    expect run_command("split bank.rtb devices.txt -o out") == refusal(3, "out: it already exists")
+    expect read_file("out/es.rtb") == "old" and read_file("out/downloads.csv") is none
+  })
+}
+
+test "split warns of a resource that a device can't resolve" with scenarios {
+  with_tool(() => {
+    write_file("gap.txt", "0x1 a\nfr = #000000\nen = #ffffff")
+    _ = run_command("compile gap.txt -o gap.rtb")
+    ran = run_command("split gap.rtb devices.txt")
+    expect ran.exit_code == 0
+    expect ran.stderr
+      == "ressplit: warning: the whole table gives de-DE-normal-hdpi no value for 1 resource, starting with a\n"
+  })
+}
+
+test "whatever fails, all of the pieces are saved or none" with scenarios {
+  with_tool(() => check_all_or_nothing("split bank.rtb devices.txt -o out", reads: [
+    "dump out/base.rtb", "dump out/de.rtb",
+  ]))
+}
+
+test "two splits into one folder don't mix their pieces" with scenarios {
+  with_tool(() => {
+    write_file("paris.txt", "Paris = fr-FR-mdpi")
+    check_concurrent(
+      "split bank.rtb devices.txt -o out",
+      "split bank.rtb paris.txt -o out",
+      reads: ["dump out/base.rtb", "dump out/fr.rtb"],
+      busy: ["in progress"],
+    )
   })
 }
