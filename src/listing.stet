@@ -1,7 +1,9 @@
 // Tables as text for people.
 import json
 import printf
+import ./config { Device }
 import ./qualifiers { config_text }
+import ./resolve { resolve }
 import ./resources { Id, Table, Value }
 
 // Writes a table as source text, in order of number. Only the base has names, so an optional piece
@@ -18,6 +20,23 @@ pub fn source_text(resources: Table) -> Text {
   }
 
   entries.keys().sorted().map(id => entries[id]).join("")
+}
+
+// Writes a line for each resource, in order of number, with its final value on the device.
+pub fn resolved_text(resources: Table, device: Device) -> Text {
+  outcomes = resolve(resources, device)
+  var text = ""
+  for id in resources.names.keys().sorted() {
+    shown = match outcomes[id] {
+      :found(value) => value_text(resources, value)
+      :missing(lacking) => "<no variant of {name_of(resources, lacking)} fits>"
+      :circular => "<circular reference>"
+    }
+
+    text.add("{id_text(id)} {name_of(resources, id)} = {shown}\n")
+  }
+
+  text
 }
 
 fn id_text(id: Id) -> Text { "0x{id.hex(8)}" }

@@ -1,5 +1,5 @@
 import ./config { unqualified }
-import ./samples { SampleVariant, table_of }
+import ./samples { SampleVariant, french, table_of }
 import ./source
 
 test "a table reads back from its listing" (variants: List<SampleVariant>, text: Text) {
@@ -15,4 +15,13 @@ test "a piece with no names is listed by number" {
   piece.put(1, unqualified, :color(0x000a0bff))
   expect source_text(piece)
     == "0x00000001\n  default = #000a0b\n0x00000002\n  default = @0x00000001\n"
+}
+
+test "a resource with no value says why" {
+  whole = source.parse("0x3 c\ndefault = @c\n0x1 a\ndefault = @b\n0x2 b\nde = #000000")
+  expect resolved_text(whole, Device { language: french, density: 160 }).lines() == [
+    "0x00000001 a = <no variant of b fits>",
+    "0x00000002 b = <no variant of b fits>",
+    "0x00000003 c = <circular reference>",
+  ]
 }

@@ -5,8 +5,10 @@ import io
 import system
 import ./bundle { Bundle, file_name, split_id_of }
 import ./devices { Listed }
+import ./install { install }
 import ./lines { LineError }
 import ./listing
+import ./qualifiers { parse_device }
 import ./report
 import ./source
 import ./split { split }
@@ -17,6 +19,8 @@ type Command =
   | compile(source: cli.File, CompileOptions)  // compile source text into a table
   // divide a table, and report what each device downloads
   | split(whole: cli.File, devices: cli.File, SplitOptions)
+  // print what a device gets from a table, or from its pieces
+  | resolve(files: Files, ResolveOptions)
   | dump(file: cli.File)  // print a table or a piece as text
 
 data CompileOptions {
@@ -27,9 +31,16 @@ data SplitOptions {
   out: cli.File?,  // a new folder for the pieces. Without it, nothing is written
 }
 
+data ResolveOptions {
+  device: Text,  // such as fr-CA-large-xhdpi
+}
+
+type Files = List<cli.File> where it.size > 0
+
 Command is cli.Cli
 CompileOptions is cli.Cli { out as "-o --out TABLE" }
 SplitOptions is cli.Cli { out as "-o --out FOLDER" }
+ResolveOptions is cli.Cli { device as "-d --device QUALIFIERS" }
 
 table Trouble   | exit_code: u8 {
   invalid_input | 1
@@ -53,6 +64,7 @@ fn run(command: Command) {
   match command {
     :compile(file, options) => compile(file, options.out)
     :split(whole, list, options) => split_table(whole, list, options.out)
+    :resolve(files, options) => resolve_files(files, options.device)
     :dump(file) => print(listing.source_text(read_table(file).resources))
   }
 }
@@ -83,6 +95,19 @@ fn split_table(whole_file: cli.File, list_file: cli.File, out: cli.File?) {
   if out is some(folder) { save_bundle(folder, shipped, listed) }
   print(report.summary(whole, contents.size, listed, shipped))
   for warning in report.warnings(whole, targets) { io.print_error("ressplit: warning: {warning}") }
+}
+
+fn resolve_files(files: Files, qualifiers: Str) {
+  device = parse_device(qualifiers) catch e {
+    fail Failure { trouble: :usage, message: "--device: {e}" }
+  }
+
+  loaded = files.map(read_table)
+  table_file.check_together(loaded.map(file => file.tag)) catch e {
+    fail Failure { trouble: :invalid_input, message: e.message }
+  }
+
+  print(listing.resolved_text(install(loaded.map(file => file.resources)), device))
 }
 
 // ## Input and output

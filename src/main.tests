@@ -1,4 +1,7 @@
 // These tests run the real main on a simulated machine.
+import csv
+import ./qualifiers { device_text }
+import ./samples { SampleDevice, SampleVariant, table_of }
 import server/scenarios {
   CommandResult, check_all_or_nothing, check_concurrent, read_file, read_file_bytes, run_command,
   write_file,
@@ -134,5 +137,54 @@ test "two splits into one folder don't mix their pieces" with scenarios {
       reads: ["dump out/base.rtb", "dump out/fr.rtb"],
       busy: ["in progress"],
     )
+  })
+}
+
+test "resolve prints each resource's final value" with scenarios {
+  with_tool(() => {
+    expect run_command("resolve -d en-CA-200dpi bank.rtb").stdout.lines() == [
+      `0x7f010001 label/greeting = "Welcome back"`,
+      `0x7f010002 label/fraud_warning = "We will never ask for your PIN or password by phone, text or email."`,
+      `0x7f010003 label/home_title = "Welcome back"`,
+      `0x7f020001 color/brand = #c8102e`,
+      `0x7f020002 color/toolbar = #c8102e`,
+      `0x7f030001 icon/card = icon "res/xhdpi/card.png"`,
+    ]
+  })
+}
+
+test "the files that downloads.csv lists resolve as the whole table does" (
+  variants: List<SampleVariant>,
+  samples: [SampleDevice; 3],
+) with scenarios {
+  qualifiers = samples.map(sample => device_text(sample.device()))
+  with_tool(() => {
+    write_file("t.txt", listing.source_text(table_of(variants)))
+    write_file("d.txt", "d0 = {qualifiers[0]}\nd1 = {qualifiers[1]}\nd2 = {qualifiers[2]}")
+    expect run_command("compile t.txt -o t.rtb").exit_code == 0
+    expect run_command("split t.rtb d.txt -o out").exit_code == 0
+    rows = csv.rows(read_file("out/downloads.csv") else panic("there's no list"), ',')
+    for at, device in qualifiers {
+      files = rows.filter(row => row[0] == "d{at}").map(row => "out/{row[2]}").join(" ")
+      from_whole = run_command("resolve -d {device} t.rtb")
+      expect from_whole.exit_code == 0
+      expect run_command("resolve -d {device} {files}") == from_whole
+    }
+  })
+}
+
+test "resolve refuses files that don't belong together, and half a device" with scenarios {
+  with_tool(() => {
+    write_file("paris.txt", "Paris = fr-FR-mdpi")
+    _ = run_command("split bank.rtb devices.txt -o a")
+    _ = run_command("split bank.rtb paris.txt -o b")
+    expect run_command("resolve -d fr-mdpi a/base.rtb b/fr.rtb")
+      == refusal(1, "these pieces come from different splits")
+    expect run_command("resolve -d fr-mdpi a/fr.rtb")
+      == refusal(1, "the base is missing from these pieces")
+    expect run_command("resolve -d fr-mdpi a/base.rtb bank.rtb")
+      == refusal(1, "a whole table can't be combined with other files")
+    expect run_command("resolve -d fr bank.rtb")
+      == refusal(2, "--device: a device needs a language and a density, as in fr-xhdpi")
   })
 }

@@ -5,6 +5,7 @@ import crc
 import ./config { Config }
 import ./pool { Packed, pack }
 import ./resources { Table }
+import ./split { base }
 
 const magic: [u8] = "RTB1"
 
@@ -65,4 +66,18 @@ fn check_header(file: [u8]) -> [u8] {
   body = file[magic.size + 4..]
   if checksum != crc.crc32(0, body) { fail Unreadable.damaged }
   body
+}
+
+pub table Mismatch   | message: Str {
+  whole_among_others | "a whole table can't be combined with other files"
+  different_splits   | "these pieces come from different splits"
+  no_base            | "the base is missing from these pieces"
+}
+
+// Accepts the tags of one whole table, or of a base and other pieces from the same split.
+pub fn check_together(tags: [PieceTag?]) {
+  if tags is [none] { return }
+  pieces = tags.map(tag => tag else fail Mismatch.whole_among_others)
+  base_tag = pieces.first_where(piece => piece.key == base) else fail Mismatch.no_base
+  if pieces.any(piece => piece.split_id != base_tag.split_id) { fail Mismatch.different_splits }
 }

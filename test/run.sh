@@ -23,6 +23,14 @@ expect_exit 0 "$PROGRAM" compile source.txt -o table.rtb
 expect_exit 0 "$PROGRAM" dump table.rtb
 diff source.txt out
 
+echo 'Paris = fr-FR-xhdpi' > devices.txt
+expect_exit 0 "$PROGRAM" split table.rtb devices.txt -o pieces
+expect_text out 'base.rtb fr.rtb'
+expect_exit 0 "$PROGRAM" resolve -d fr-FR-xhdpi pieces/base.rtb pieces/fr.rtb
+expect_text out 'hello = "Bonjour"'
+expect_exit 1 "$PROGRAM" resolve -d fr-FR-xhdpi pieces/fr.rtb
+expect_exit 3 "$PROGRAM" split table.rtb devices.txt -o pieces
+
 expect_exit 2 "$PROGRAM" dump missing
 expect_text err 'no such file or folder'
 
