@@ -1,0 +1,45 @@
+#!/bin/sh
+# Splits a table that's far larger than a real app's, and follows very long chains of references.
+set -eu
+
+# 20,000 resources in 40 languages or 4 densities, and 10,000 devices of 400 kinds.
+awk 'function language(n) { return sprintf("%c%c", 97 + int(n / 26), 97 + n % 26) }
+BEGIN {
+  for (id = 0; id < 20000; id++) {
+    printf "0x%x r%d\n", id, id
+    if (id % 10 == 9) {
+      printf "default = @r%d\n", id - 1
+    } else if (id % 10 == 8) {
+      for (dpi = 160; dpi <= 640; dpi += 160) printf "%ddpi = icon \"%d/%d.png\"\n", dpi, dpi, id
+    } else {
+      printf "default = \"Label %d\"\n", id
+      for (n = 0; n < 40; n++) printf "%s = \"Label %d in language %d\"\n", language(n), id, n
+    }
+  }
+  for (n = 0; n < 10000; n++) {
+    printf "d%d = %s-%ddpi\n", n, language(n % 40), 120 + int(n / 40) % 10 * 40 > "devices.txt"
+  }
+}' > large.txt
+
+"$PROGRAM" compile large.txt -o large.rtb
+"$PROGRAM" split large.rtb devices.txt -o pieces > report
+grep -q '^xxxhdpi  *2,000$' report
+
+for name in d0 d4321 d9999; do
+  device=$(sed -n "s/^$name = //p" devices.txt)
+  files=$(awk -F, -v name="$name" '$1 == name { print "pieces/" $3 }' pieces/downloads.csv)
+  "$PROGRAM" resolve -d "$device" large.rtb > from_whole
+  "$PROGRAM" resolve -d "$device" $files > from_pieces
+  cmp from_whole from_pieces
+  [ "$(grep -c '"$' from_pieces)" = 20000 ]
+done
+
+# One chain of 200,000 references, which ends in English and is a cycle in French.
+awk 'BEGIN {
+  for (id = 1; id < 200000; id++) printf "0x%x r%d\ndefault = @r%d\n", id, id, id + 1
+  printf "0x%x r%d\ndefault = \"end\"\nfr = @r1\n", id, id
+}' > chain.txt
+
+"$PROGRAM" compile chain.txt -o chain.rtb
+[ "$("$PROGRAM" resolve -d en-mdpi chain.rtb | grep -c '"end"')" = 200000 ]
+[ "$("$PROGRAM" resolve -d fr-mdpi chain.rtb | grep -c circular)" = 200000 ]
