@@ -7,6 +7,10 @@
 - **What should a phone that isn't listed see?** The spec promises it nothing. So that it has
   something to show, the base keeps every default variant, even one that no listed device selects.
 - **What is a "screen type"?** We take it to be a screen's size class and its density.
+- **Is an icon's picture inside the table?** We store its path, so the report's sizes leave out the
+  pictures themselves.
+- **Can a phone have several languages?** A listed device has one, with no script such as `Hant`.
+  List a phone once for each language that it should be able to switch to.
 
 ## Rules that must always hold
 1. Every listed device gets the same value for every resource from its pieces as from the whole
@@ -17,3 +21,16 @@
    given a variant for another language or region.
 5. No device downloads an optional piece that it takes nothing from.
 6. A table or a piece reads back as it was written, using only its own string pool.
+
+## Other rules that a user would notice
+- If the whole table leaves a listed device without a value, by a missing variant or a cycle of
+  references, `split` warns on standard error and still succeeds. `resolve` prints the reason in
+  place of the value.
+- `split` refuses an empty device list, two devices with one name, and a piece in place of a table.
+- `resolve` refuses pieces without their base, or from splits of different tables or device lists.
+  It doesn't refuse too few optional pieces, but shows what a phone with just those would see.
+- `compile` refuses a repeated number, name or variant, and a reference to an unknown name. It
+  replaces an existing output file, unless that's its source.
+- A name begins with a letter, and has only ASCII letters, digits, `_`, `.` and `/`. It doesn't limit
+  the kind of value that the resource has.
+- The report's percentages are rounded up, and its sizes are those of the uncompressed files.

@@ -71,7 +71,16 @@ pub fn Table.picks(self, device: Device) -> Map<Id, Variant> {
       and (if pick.config.region is some(region) { device.region == region })
   }
 
-  // A translation into the device's language is never passed over for an untranslated variant.
+  // A translation that fits the device is never passed over for an untranslated variant.
+  claim every id: Id {
+    every config: Config {
+      if @value(id, config) is not none and device.accepts(config) and config.language is not none {
+        result.get(id) is some(pick) and pick.config.language == device.language
+      }
+    }
+  }
+
+  // A translation with no other qualifier reaches every speaker, whatever their region or screen.
   claim every id: Id {
     if @value(id, Config { language: device.language }) is not none {
       result.get(id) is some(pick) and pick.config.language == device.language
