@@ -63,7 +63,6 @@ fn Pool.store_section(edit self, section: Section) -> Map<Id, Stored> {
 
   var rows = Map<Id, Stored>()
   for id, value in section {
-    invariant (old @strings).is_prefix_of(@strings)
     invariant every done, row in rows {
       section.has(done) and value_in(@strings, row) == section[done]
     }
@@ -127,8 +126,6 @@ fn load_section(strings: [Text], rows: Map<Id, Stored>) -> Section? {
     invariant every done, value in section {
       rows.has(done) and value_in(strings, rows[done]) == value
     }
-
-    invariant every done, _ in rows { _rest.has(done) or section.has(done) }
 
     section[id] = try load(strings, row)
   }

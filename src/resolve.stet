@@ -56,6 +56,8 @@ fn follow(picks: Map<Id, Variant>, start: Id, edit outcomes: Map<Id, Outcome>) {
   var path = Set<Id>(), at = start, end = Outcome.circular
   loop {
     invariant end is :circular and (at == start or path.has(start))
+
+    // This is why coming back to the path means that the references never end.
     invariant stays_within(picks, path, at)
     invariant every id in path {
       every outcome: Outcome {
@@ -70,13 +72,11 @@ fn follow(picks: Map<Id, Variant>, start: Id, edit outcomes: Map<Id, Outcome>) {
 
     pick = picks.get(at) else {
       end = :missing(at)
-      proof ends_after(picks, at, Steps { count: 0 })
       break
     }
 
     :reference(target) = pick.value else {
       end = :found(pick.value)
-      proof ends_after(picks, at, Steps { count: 0 })
       break
     }
 

@@ -14,6 +14,8 @@ spec fn is_enough(some_of: Table, whole: Table, device: Device) -> Bool {
   }
 }
 
+// Each downloaded piece is part of the whole table, so their union is too. It also covers each of
+// them, and between them they have all that the device selects.
 proof fn download_is_enough(
   whole: Table,
   divided: Split,
@@ -130,6 +132,7 @@ proof fn enough_resolves_the_same(
       }
     }
   } by {
+    // Both tables give the device the same picks, so their references lead to the same place.
     enough_picks_the_same(whole, installed, device, a, b)
     same_picks_lead_to_the_same(a, b, id, from_pieces, from_whole)
   }

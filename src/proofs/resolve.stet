@@ -71,8 +71,6 @@ pub proof fn same_picks_lead_to_the_same(
 
   prove every m: Steps {
     every n: Steps { do_agree(a, b, id, m.count, n.count) }
-  } by {
-    walks_agree(a, b, id, m.count, n.count)
   }
 }
 
