@@ -1,4 +1,5 @@
 // What a variant is meant for, what a device is, and the fixed order of a device's preferences.
+import ./preferences { comes_before, fits }
 
 pub type Lower = u8 where 'a' <= it <= 'z'
 pub type Upper = u8 where 'A' <= it <= 'Z'
@@ -36,6 +37,8 @@ pub data Device {
 
 // Whether the device can use a variant at all. Any density will do, since pictures can be scaled.
 pub fn Device.accepts(self, config: Config) -> Bool {
+  claim result == fits(config, self)
+
   (config.language is none or config.language == @language)
     and (config.region is none or config.region == @region)
     and (if config.size is some(needed) { Int(needed) <= Int(@size) } else { true })
@@ -44,6 +47,8 @@ pub fn Device.accepts(self, config: Config) -> Bool {
 // Of two configs that the device accepts, whether it would rather have `a` than `b`. The first
 // qualifier in which they differ decides.
 pub fn Device.prefers(self, a: Config, b: Config) -> Bool {
+  claim if fits(a, self) and fits(b, self) { result == comes_before(a, b, self) }
+
   if a.language != b.language { return b.language is none }
   if a.region != b.region { return b.region is none }
   if a.size != b.size { return size_score(a.size) > size_score(b.size) }

@@ -1,5 +1,6 @@
 // A table of resources, and the variant of each that a device picks.
-import ./config { Config, Device }
+import ./config { Config, Density, Device }
+import ./preferences { comes_before, fits }
 
 // A resource's number, which an app's code has compiled in.
 pub type Id = u32
@@ -64,6 +65,26 @@ pub spec fn Table.are_picks(self, device: Device, picks: Map<Id, Variant>) -> Bo
 
 pub fn Table.picks(self, device: Device) -> Map<Id, Variant> {
   claim @are_picks(device, result)
+
+  // Of a resource's variants that fit, the device picks the first in README.md's order.
+  claim every id: Id {
+    every config: Config {
+      if @value(id, config) is not none and fits(config, device) {
+        result.get(id) is some(pick)
+          and fits(pick.config, device)
+          and (pick.config == config or comes_before(pick.config, config, device))
+      }
+    }
+  }
+
+  // A picture is never scaled up if the same variant comes in a density that's high enough.
+  claim every id, pick in result {
+    every density: Density {
+      if density >= device.density and @value(id, Config { ..pick.config, density }) is not none {
+        pick.config.density is some(picked) and picked >= device.density
+      }
+    }
+  }
 
   // Nobody is given another language, or another region's version.
   claim every _, pick in result {

@@ -21,3 +21,39 @@ test "a device picks what the model does" (variants: List<SampleVariant>, sample
     expect picks.get(id)?.config == model.chosen_config(whole, sample.device(), id)
   }
 }
+
+// Each resource has its own subset of the configs, so that every subset competes once.
+fn table_of_subsets(configs: [Config]) -> Table {
+  var whole = Table {}
+  for subset in 0..(1 << configs.size) {
+    for at, config in configs {
+      if (subset >> at) & 1 == 1 { whole.put(Id(subset), config, :color(0)) }
+    }
+  }
+
+  whole
+}
+
+fn expect_picks_of_model(configs: [Config], device: Device) {
+  whole = table_of_subsets(configs)
+  picks = whole.picks(device)
+  for subset in 0..(1 << configs.size) {
+    expect picks.get(Id(subset))?.config == model.chosen_config(whole, device, Id(subset))
+  }
+}
+
+test "any densities are chosen among as in the model" (offered: [Density?; 4], screen: Density) {
+  expect_picks_of_model(offered.map(density => Config { density }), Device {
+    language: french,
+    density: screen,
+  })
+}
+
+test "each screen chooses as in the model among neighboring and extreme densities" {
+  offered: List<Density?> = [none, 1, 159, 160, 161, 320, 65_535]
+  screen = Density(each(1, 2, 158, 159, 160, 161, 162, 240, 319, 320, 321, 65_534, 65_535))
+  expect_picks_of_model(offered.map(density => Config { density }), Device {
+    language: french,
+    density: screen,
+  })
+}

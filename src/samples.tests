@@ -20,7 +20,21 @@ pub table FewRegions | region: Region {
 pub table FewDensities | density: Density {
   low                  | 160
   middle               | 320
+  unnamed              | 400
   high                 | 480
+}
+
+// A device's density may equal a variant's, or be below, above, just beside or midway between them.
+pub table DeviceDensities | density: Density {
+  below_all               | 120
+  low                     | 160
+  just_above_low          | 161
+  midway                  | 240
+  just_below_middle       | 319
+  middle                  | 320
+  unnamed                 | 420
+  high                    | 480
+  above_all               | 640
 }
 
 pub type FewIds = Id where it < 4
@@ -39,7 +53,7 @@ pub data SampleDevice {
   language: FewLanguages,
   region: FewRegions?,
   size: ScreenSize,
-  density: FewDensities,
+  density: DeviceDensities,
 }
 
 pub fn SampleDevice.device(self) -> Device {
