@@ -6,6 +6,9 @@ import ./qualifiers { parse_device }
 pub data Listed { name: Text, device: Device }
 
 pub fn parse(text: Str) -> List<Listed> {
+  claim terminates
+  claim never panics
+
   var listed = List<Listed>(), names = Set<Text>()
   for line in content_lines(text) {
     (left, some(right)) = line.text.cut('=') else fail line.error("expected NAME = QUALIFIERS")

@@ -63,6 +63,8 @@ pub spec fn is_union(all: Table, pieces: [Table]) -> Bool {
 
 pub fn install(pieces: [Table]) -> Table {
   claim is_union(result, pieces)
+  claim terminates
+  claim never panics
 
   var installed = Table {}
   for at, piece in pieces {

@@ -41,6 +41,10 @@ pub fn resolve(resources: Table, device: Device) -> Map<Id, Outcome> {
     result.get(id) is some(outcome) and resolves_to(resources, device, id, outcome)
   }
 
+  // Following references comes to an end, whatever chains and cycles they form.
+  claim terminates
+  claim never panics
+
   picks = resources.picks(device)
   var outcomes = Map<Id, Outcome>()
   for id, _ in resources.names { follow(picks, id, edit outcomes) }
@@ -55,6 +59,8 @@ fn follow(picks: Map<Id, Variant>, start: Id, edit outcomes: Map<Id, Outcome>) {
 
   var path = Set<Id>(), at = start, end = Outcome.circular
   loop {
+    // Each pass adds a new resource to the path, and the path only holds those that were picked.
+    decreases picks.count((id, _) => not path.has(id))
     invariant end is :circular and (at == start or path.has(start))
 
     // This is why coming back to the path means that the references never end.

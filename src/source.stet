@@ -11,6 +11,8 @@ import ./resources { Id, Table, Value }
 const name_bytes = ascii_set_where(c => c is 'a'..='z' | 'A'..='Z' | '0'..='9' | '_' | '.' | '/')
 
 pub fn parse(text: Str) -> Table {
+  claim terminates
+
   var whole = Table {}, ids = Map<Text, Id>()
 
   // Variants are read once every name is known, since a reference may point forward.

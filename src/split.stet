@@ -89,6 +89,9 @@ pub fn split(whole: Table, devices: [Device]) -> Split {
   // No device downloads an optional piece that it takes nothing from.
   claim result.wastes_no_download(whole)
 
+  claim terminates
+  claim never panics
+
   var divided = Split { pieces: Map(), downloads: Map() }
   divided.pieces[base] = defaults_of(whole)
   for at, device in devices {

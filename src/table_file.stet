@@ -26,11 +26,19 @@ pub table Unreadable | message: Str {
 pub fn encode(tag: PieceTag?, resources: Table) -> List<u8> {
   // A table or a piece reads back as it was written, from its own file alone.
   claim decode(result) == TableFile { tag, resources }
+  claim terminates
+  claim never panics
 
   add_header(bytes.encode(Body { tag, packed: pack(resources) }))
 }
 
-pub fn decode(file: [u8]) -> TableFile { decode_body(check_header(file)) }
+pub fn decode(file: [u8]) -> TableFile {
+  // No file can make a reader hang or crash.
+  claim terminates
+  claim never panics
+
+  decode_body(check_header(file))
+}
 
 fn decode_body(encoded: [u8]) -> TableFile {
   claim every written: Body {
