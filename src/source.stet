@@ -7,17 +7,24 @@ import json
 import ./lines { Line, content_lines }
 import ./qualifiers { parse_config }
 import ./resources { Id, Table, Value }
-
-const name_bytes = ascii_set_where(c => c is 'a'..='z' | 'A'..='Z' | '0'..='9' | '_' | '.' | '/')
+import ./soundness { is_name, is_sound }
 
 pub fn parse(text: Str) -> Table {
+  claim if succeeds { is_sound(result) }
   claim terminates
+  claim never panics
 
   var whole = Table {}, ids = Map<Text, Id>()
 
   // Variants are read once every name is known, since a reference may point forward.
   var variant_lines = List<(Id, Line)>(), current: Id? = none
   for line in content_lines(text) {
+    invariant whole.sections.is_empty()
+    invariant every id, name in whole.names { is_name(name) and ids.get(name) == id }
+    invariant every _, id in ids { whole.names.has(id) }
+    invariant if current is some(id) { whole.names.has(id) }
+    invariant every entry in variant_lines { whole.names.has(entry.0) }
+
     if line.text.starts_with("0x") {
       (id, name) = parse_heading(line)
       if whole.names.get(id) is some(owner) { fail line.error("{owner} already has this number") }
@@ -31,15 +38,23 @@ pub fn parse(text: Str) -> Table {
     }
   }
 
-  for (id, line) in variant_lines { add_variant(edit whole, id, line, ids) }
+  spec names = whole.names
+  for (id, line) in variant_lines {
+    invariant identical(whole.names, names) and is_sound(whole)
+
+    add_variant(edit whole, id, line, ids)
+  }
+
   whole
 }
 
 fn parse_heading(line: Line) -> (Id, Str) {
+  claim if succeeds { is_name(result.1) }
+
   [number, name] = line.text.words().list() else fail line.error("expected a number and a name")
   id = parse_hex(number.trim_prefix("0x"))
     else fail line.error("a resource's number is from 0x0 to 0xffffffff")
-  if not name[0].is_letter() or name.skip(0, name_bytes) < name.size {
+  if not is_name(name) {
     fail line.error("a name begins with a letter, and has only letters, digits, _, . and /")
   }
 
@@ -47,6 +62,10 @@ fn parse_heading(line: Line) -> (Id, Str) {
 }
 
 fn add_variant(edit whole: Table, id: Id, line: Line, ids: Map<Text, Id>) {
+  proved require is_sound(whole) and whole.names.has(id)
+  proved require every _, target in ids { whole.names.has(target) }
+  claim is_sound(whole) and identical(whole.names, old whole.names)
+
   (left, some(right)) = line.text.cut('=') else fail line.error("expected QUALIFIERS = VALUE")
   config = parse_config(left.trim()) catch e { fail line.error("{e}") }
   if whole.has(id, config) {
@@ -57,6 +76,10 @@ fn add_variant(edit whole: Table, id: Id, line: Line, ids: Map<Text, Id>) {
 }
 
 fn parse_value(text: Str, line: Line, ids: Map<Text, Id>) -> Value {
+  claim if succeeds and result is :reference(target) {
+    any _, id in ids { id == target }
+  }
+
   if text.strip_prefix("@") is some(name) {
     return :reference(ids.get(name) else fail line.error("there's no resource named {name}"))
   }
