@@ -21,6 +21,8 @@
    given a variant for another language or region.
 5. No device downloads an optional piece that it takes nothing from.
 6. A table or a piece reads back as it was written, using only its own string pool.
+7. Every table that's compiled, split or resolved is sound: each variant and each reference has a
+   named number, and each name is valid and has one number.
 
 ## Other rules that a user would notice
 - If the whole table leaves a listed device without a value, by a missing variant or a cycle of
@@ -31,6 +33,9 @@
   It doesn't refuse too few optional pieces, but shows what a phone with just those would see.
 - `compile` refuses a repeated number, name or variant, and a reference to an unknown name. It
   replaces an existing output file, unless that's its source.
+- Every command refuses a whole table or a base that isn't sound, and a piece that holds another
+  piece's variants or the base's names, with exit code 1. An optional piece's numbers are only
+  checked by `resolve`, against its base.
 - A name begins with a letter, and has only ASCII letters, digits, `_`, `.` and `/`. It doesn't limit
   the kind of value that the resource has.
 - The report's percentages are rounded up, and its sizes are those of the uncompressed files.

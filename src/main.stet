@@ -10,9 +10,15 @@ import ./lines { LineError }
 import ./listing
 import ./qualifiers { parse_device }
 import ./report
+import ./soundness { Flaw, check_sound, is_sound }
 import ./source
 import ./split { split }
 import ./table_file { TableFile }
+
+// Whatever the files hold, only a sound table is split or resolved.
+claim before split(whole, _) { is_sound(whole) }
+claim before listing.resolved_text(resources, _) { is_sound(resources) }
+claim never uses table_file.decode except [table_file.load]
 
 // Divides a compiled table of app resources by language and screen type.
 type Command =
@@ -83,7 +89,7 @@ fn compile(file: cli.File, out: cli.File) {
 
 fn split_table(whole_file: cli.File, list_file: cli.File, out: cli.File?) {
   contents = read_bytes(whole_file)
-  TableFile { tag, resources: whole } = decode_table(whole_file, contents)
+  TableFile { tag, resources: whole } = load_table(whole_file, contents)
   if tag is not none {
     fail invalid(whole_file, "this is a piece, and not a whole table")
   }
@@ -107,7 +113,12 @@ fn resolve_files(files: Files, qualifiers: Str) {
     fail Failure { trouble: :invalid_input, message: e.message }
   }
 
-  print(listing.resolved_text(install(loaded.map(file => file.resources)), device))
+  installed = install(loaded.map(file => file.resources))
+  check_sound(installed) catch flaw {
+    fail Failure { trouble: :invalid_input, message: "these pieces don't fit their base: {flaw}" }
+  }
+
+  print(listing.resolved_text(installed, device))
 }
 
 // ## Input and output
@@ -120,10 +131,15 @@ fn read_text(file: cli.File) -> Text {
   read_bytes(file).into_text() else fail invalid(file, "this isn't UTF-8 text")
 }
 
-fn read_table(file: cli.File) -> TableFile { decode_table(file, read_bytes(file)) }
+fn read_table(file: cli.File) -> TableFile { load_table(file, read_bytes(file)) }
 
-fn decode_table(file: cli.File, contents: [u8]) -> TableFile {
-  table_file.decode(contents) catch e { fail invalid(file, e.message) }
+fn load_table(file: cli.File, contents: [u8]) -> TableFile {
+  table_file.load(contents) catch e {
+    fail match e {
+      table_file.Unreadable(reason) => invalid(file, reason.message)
+      Flaw(flaw) => invalid(file, "{flaw}")
+    }
+  }
 }
 
 fn read_devices(file: cli.File) -> List<Listed> {

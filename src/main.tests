@@ -1,6 +1,7 @@
 // These tests run the real main on a simulated machine.
 import csv
-import ./qualifiers { device_text }
+import ./config { unqualified }
+import ./qualifiers { device_text, parse_config }
 import ./samples { SampleDevice, SampleVariant, table_of }
 import server/scenarios {
   CommandResult, check_all_or_nothing, check_concurrent, read_file, read_file_bytes, run_command,
@@ -46,6 +47,26 @@ test "compile and dump say what's wrong with their files" with scenarios {
     expect run_command("dump x") == refusal(2, `"x": no such file or folder`)
     expect run_command("dump bank.txt")
       == refusal(1, "bank.txt: this isn't a compiled resource table")
+  })
+}
+
+test "no command accepts a table that isn't sound" with scenarios {
+  command = each("dump t.rtb", "resolve -d fr-mdpi t.rtb", "split t.rtb devices.txt -o out")
+  with_tool(() => {
+    var whole = table_of([])
+    whole.put(9, unqualified, :reference(8))
+    write_file("t.rtb", table_file.encode(none, whole))
+    expect run_command(command) == refusal(1, "t.rtb: 0x00000009 is used, but has no name")
+    whole.names[9] = "r9"
+    write_file("t.rtb", table_file.encode(none, whole))
+    expect run_command(command) == refusal(1, "t.rtb: 0x00000008 is used, but has no name")
+    whole.names[8] = "r9"
+    write_file("t.rtb", table_file.encode(none, whole))
+    expect run_command(command) == refusal(1, "t.rtb: two resources are named r9")
+    whole.names[8] = "\u{1b}[2J"
+    write_file("t.rtb", table_file.encode(none, whole))
+    expect run_command(command) == refusal(1, "t.rtb: 0x00000008 has an invalid name")
+    expect read_file("out/downloads.csv") is none
   })
 }
 
@@ -186,5 +207,16 @@ test "resolve refuses files that don't belong together, and half a device" with 
       == refusal(1, "a whole table can't be combined with other files")
     expect run_command("resolve -d fr bank.rtb")
       == refusal(2, "--device: a device needs a language and a density, as in fr-xhdpi")
+  })
+}
+
+test "resolve refuses a piece that uses a number which its base doesn't name" with scenarios {
+  with_tool(() => {
+    expect run_command("split bank.rtb devices.txt -o out").exit_code == 0
+    var piece = table_file.load(read_file_bytes("out/fr.rtb") else panic("there's no piece"))
+    piece.resources.put(0x7f010001, parse_config("fr"), :reference(9))
+    write_file("out/fr.rtb", table_file.encode(piece.tag, piece.resources))
+    expect run_command("resolve -d fr-mdpi out/base.rtb out/fr.rtb")
+      == refusal(1, "these pieces don't fit their base: 0x00000009 is used, but has no name")
   })
 }

@@ -4,8 +4,9 @@ import bytes { Bytes }
 import crc
 import ./config { Config }
 import ./pool { Packed, pack }
-import ./resources { Table }
-import ./split { base }
+import ./resources { Id, Table }
+import ./soundness { check_sound, is_sound }
+import ./split { base, home_of }
 
 const magic: [u8] = "RTB1"
 
@@ -21,6 +22,22 @@ Body is Bytes { is_saved = true }
 pub table Unreadable | message: Str {
   not_a_table        | "this isn't a compiled resource table"
   damaged            | "this table is damaged or incomplete"
+  not_as_tagged      | "this piece holds something that belongs in another"
+}
+
+// A whole table and a base have to be sound by themselves. An optional piece has no names, so its
+// numbers can only be checked once it's installed.
+pub spec fn TableFile.is_valid(self) -> Bool {
+  tag = @tag else return is_sound(@resources)
+  is_piece_for(tag.key, @resources) and (if tag.key == base { is_sound(@resources) })
+}
+
+pub spec fn is_piece_for(key: Config, piece: Table) -> Bool {
+  key.region is none and (key == base or piece.names.is_empty()) and every id: Id {
+    every config: Config {
+      if piece.value(id, config) is not none { home_of(config) == key }
+    }
+  }
 }
 
 pub fn encode(tag: PieceTag?, resources: Table) -> List<u8> {
@@ -32,8 +49,37 @@ pub fn encode(tag: PieceTag?, resources: Table) -> List<u8> {
   add_header(bytes.encode(Body { tag, packed: pack(resources) }))
 }
 
-pub fn decode(file: [u8]) -> TableFile {
+pub fn load(file: [u8]) -> TableFile {
+  // It accepts exactly the files that decode as something valid, and returns what they hold.
+  claim if succeeds {
+    result.is_valid() and decode(file) returns held and identical(result, held)
+  }
+
+  claim if decode(file) returns held and held.is_valid() { succeeds }
+
   // No file can make a reader hang or crash.
+  claim terminates
+  claim never panics
+
+  held = decode(file)
+  if held.tag is some(tag) and not matches_tag(tag, held.resources) {
+    fail Unreadable.not_as_tagged
+  }
+
+  if held.tag is none or held.tag?.key == base { check_sound(held.resources) }
+  held
+}
+
+fn matches_tag(tag: PieceTag, piece: Table) -> Bool {
+  claim result == is_piece_for(tag.key, piece)
+
+  tag.key.region is none
+    and (tag.key == base or piece.names.is_empty())
+    and piece.sections.all((config, section) => section.is_empty() or home_of(config) == tag.key)
+}
+
+// This doesn't check what the file holds, so commands use `load`.
+pub fn decode(file: [u8]) -> TableFile {
   claim terminates
   claim never panics
 
