@@ -30,7 +30,9 @@
   place of the value.
 - `split` refuses an empty device list, two devices with one name, and a piece in place of a table.
 - `resolve` refuses pieces without their base, or from splits of different tables or device lists.
-  It doesn't refuse too few optional pieces, but shows what a phone with just those would see.
+  Lists count as the same if they have the same qualifiers in the same order, whatever the names.
+  It takes pieces in any order, and ignores a repeat. It doesn't refuse too few optional pieces, but
+  shows what a phone with just those would see.
 - `compile` refuses a repeated number, name or variant, and a reference to an unknown name. It
   replaces an existing output file, unless that's its source.
 - Every command refuses a whole table or a base that isn't sound, and a piece that holds another

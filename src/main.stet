@@ -10,15 +10,17 @@ import ./lines { LineError }
 import ./listing
 import ./qualifiers { parse_device }
 import ./report
+import ./resources { Table }
 import ./soundness { Flaw, check_sound, is_sound }
 import ./source
 import ./split { split }
-import ./table_file { TableFile }
+import ./table_file { TableFile, belong_together }
 
 // Whatever the files hold, only a sound table is split or resolved.
 claim before split(whole, _) { is_sound(whole) }
 claim before listing.resolved_text(resources, _) { is_sound(resources) }
 claim never uses table_file.decode except [table_file.load]
+claim never uses install except [install_files]
 
 // Divides a compiled table of app resources by language and screen type.
 type Command =
@@ -108,17 +110,25 @@ fn resolve_files(files: Files, qualifiers: Str) {
     fail Failure { trouble: :usage, message: "--device: {e}" }
   }
 
-  loaded = files.map(read_table)
-  table_file.check_together(loaded.map(file => file.tag)) catch e {
+  print(listing.resolved_text(install_files(files.map(read_table)), device))
+}
+
+fn install_files(files: [TableFile]) -> Table {
+  // It accepts exactly the files that belong together and add up to a sound table.
+  spec together = install(files.map(file => file.resources))
+  claim succeeds == (belong_together(files.map(file => file.tag)) and is_sound(together))
+  claim if succeeds { identical(result, together) }
+
+  table_file.check_together(files.map(file => file.tag)) catch e {
     fail Failure { trouble: :invalid_input, message: e.message }
   }
 
-  installed = install(loaded.map(file => file.resources))
+  installed = install(files.map(file => file.resources))
   check_sound(installed) catch flaw {
     fail Failure { trouble: :invalid_input, message: "these pieces don't fit their base: {flaw}" }
   }
 
-  print(listing.resolved_text(installed, device))
+  installed
 }
 
 // ## Input and output

@@ -210,6 +210,46 @@ test "resolve refuses files that don't belong together, and half a device" with 
   })
 }
 
+test "resolve refuses pieces of two tables, even if they differ by one letter" with scenarios {
+  with_tool(() => {
+    write_file("next.txt", bank.replace("Bon retour", "Bon Retour"))
+    expect run_command("compile next.txt -o next.rtb").exit_code == 0
+    expect run_command("split bank.rtb devices.txt -o a").exit_code == 0
+    expect run_command("split next.rtb devices.txt -o b").exit_code == 0
+    for files in [
+      "a/base.rtb b/fr.rtb",
+      "b/fr.rtb a/base.rtb",
+      "a/base.rtb a/fr.rtb b/xxhdpi.rtb",
+      "a/base.rtb b/base.rtb",
+    ] {
+      expect run_command("resolve -d fr-mdpi {files}")
+        == refusal(1, "these pieces come from different splits")
+    }
+
+    expect run_command("resolve -d fr-mdpi bank.rtb next.rtb")
+      == refusal(1, "a whole table can't be combined with other files")
+  })
+}
+
+test "resolve takes pieces in any order, twice, or from a repeat of the split" with scenarios {
+  with_tool(() => {
+    expect run_command("split bank.rtb devices.txt -o a").exit_code == 0
+    expect run_command("split bank.rtb devices.txt -o b").exit_code == 0
+    from_whole = run_command("resolve -d fr-FR-420dpi bank.rtb")
+    expect from_whole.stdout.contains("Bon retour")
+    for files in [
+      "a/xxhdpi.rtb a/fr.rtb a/base.rtb",
+      "a/fr.rtb a/base.rtb a/xxhdpi.rtb a/fr.rtb a/base.rtb",
+      "a/base.rtb b/fr.rtb b/xxhdpi.rtb",
+      "a/base.rtb a/de.rtb a/fr.rtb a/large.rtb a/xhdpi.rtb a/xxhdpi.rtb",
+    ] {
+      expect run_command("resolve -d fr-FR-420dpi {files}") == from_whole
+    }
+
+    expect run_command("resolve -d fr-FR-420dpi a/base.rtb").stdout.contains("Welcome back")
+  })
+}
+
 test "resolve refuses a piece that uses a number which its base doesn't name" with scenarios {
   with_tool(() => {
     expect run_command("split bank.rtb devices.txt -o out").exit_code == 0

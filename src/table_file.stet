@@ -128,8 +128,25 @@ pub table Mismatch   | message: Str {
   no_base            | "the base is missing from these pieces"
 }
 
-// Accepts the tags of one whole table, or of a base and other pieces from the same split.
+// These are the tags of one whole table, or of a base and other pieces from the same split.
+pub spec fn belong_together(tags: [PieceTag?]) -> Bool {
+  (tags.size == 1 and tags[0] is none) or any base_tag in tags {
+    base_tag is some(first)
+      and first.key == base
+      and every tag in tags { tag is some(piece) and piece.split_id == first.split_id }
+  }
+}
+
 pub fn check_together(tags: [PieceTag?]) {
+  claim succeeds == belong_together(tags)
+
+  // Pieces of two splits are never mixed, wherever they come in the list.
+  claim if succeeds {
+    every a in tags {
+      every b in tags { a?.split_id == b?.split_id }
+    }
+  }
+
   if tags is [none] { return }
   pieces = tags.map(tag => tag else fail Mismatch.whole_among_others)
   base_tag = pieces.first_where(piece => piece.key == base) else fail Mismatch.no_base
