@@ -3,6 +3,8 @@ import ./config {
   AreaCode, Config, Density, Device, Language, Lower, Region, ScreenSize, Upper, unqualified,
 }
 
+part proofs/qualifiers
+
 pub type InvalidQualifiers = unexpected(Text) | incomplete_device
 
 pub InvalidQualifiers is Shown {
@@ -25,7 +27,14 @@ table NamedDensity | dpi: Density {
 
 pub fn parse_config(text: Str) -> Config {
   if text == "default" { return unqualified }
-  words = text.split('-').list()
+  parse_words(text.split('-').list())
+}
+
+fn parse_words(words: [Str]) -> Config {
+  claim every config: Config {
+    if are_words_of(words, config) { succeeds and result == config }
+  }
+
   var at = 0
   language = take_qualifier(words, edit at, parse_language)
   region = take_qualifier(words, edit at, parse_region)
@@ -71,26 +80,45 @@ fn parse_density(word: Str) -> Density? {
 }
 
 pub fn config_text(config: Config) -> Text {
+  // A config reads back from its text, so no two have the same text.
+  claim parse_config(result) == config
+
+  words = config_words(config)
+  if words.is_empty() { return "default" }
+  proof joined_words_split(words, words.size)
+  words.join("-")
+}
+
+fn config_words(config: Config) -> List<Text> {
+  claim are_words_of(result, config)
+  claim every word in result { is_plain_word(word) }
+
   var words = List<Text>()
   if config.language is some(language) { words.push(language_text(language)) }
   if config.region is some(region) { words.push(region_text(region)) }
   if config.size is some(size) { words.push(size.name) }
   if config.density is some(density) { words.push(density_text(density)) }
-  if words.is_empty() { "default" } else { words.join("-") }
+  words
 }
 
 pub fn device_text(device: Device) -> Text {
+  claim parse_device(result) == device
+
   Device { language, region, size, density } = device
   config_text(Config { language, region, size, density })
 }
 
 fn language_text(language: Language) -> Text {
+  claim is_language_word(result, language) and is_plain_word(result)
+
   var text = "{Char(language.first)}{Char(language.second)}"
   if language.third is some(letter) { text.push_char(Char(letter)) }
   text
 }
 
 fn region_text(region: Region) -> Text {
+  claim is_region_word(result, region) and is_plain_word(result)
+
   match region {
     :country(first, second) => "{Char(first)}{Char(second)}"
     :area(code) => code.zero_pad(3)
@@ -98,6 +126,8 @@ fn region_text(region: Region) -> Text {
 }
 
 fn density_text(density: Density) -> Text {
+  claim is_density_word(result, density) and is_plain_word(result)
+
   named = NamedDensity.all.first_where(known => known.dpi == density) else return "{density}dpi"
   named.name
 }
