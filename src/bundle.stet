@@ -3,23 +3,69 @@ import crc
 import csv
 import ./config { Config, Device }
 import ./devices { Listed }
-import ./qualifiers { config_text, device_text }
+import ./qualifiers { config_text, device_text, texts_differ }
 import ./split { Split, base }
-import ./table_file { PieceTag, TableFile, decode, encode }
+import ./table_file { PieceTag, TableFile, decode, encode, is_file_of }
 
-pub data Bundle { divided: Split, files: Map<Config, List<u8>> }
+pub const list_name = "downloads.csv"
+
+// The files are kept by the names that they're saved under.
+pub data Bundle { divided: Split, files: Map<Text, List<u8>> }
+
+pub spec fn Bundle.has_files_of(self, split_id: u64) -> Bool {
+  every key, resources in @divided.pieces {
+    @files.get(file_name(key)) is some(file)
+      and is_file_of(file, PieceTag { key, split_id }, resources)
+  }
+}
 
 pub fn Bundle.new(take divided: Split, split_id: u64) -> Bundle {
-  // Each piece has a file, which reads back as that piece.
   claim identical(result.divided, old divided)
+
+  // The file with a piece's name reads back as that piece.
   claim every key, resources in result.divided.pieces {
-    result.files.get(key) is some(file)
+    result.files.get(file_name(key)) is some(file)
       and decode(file) == TableFile { tag: PieceTag { key, split_id }, resources }
   }
 
+  claim result.has_files_of(split_id)
+
+  // There's no other file, and none has the name of the download list.
+  claim every name, _ in result.files {
+    name != list_name and any key, _ in result.divided.pieces { name == file_name(key) }
+  }
+
   var files = Map<Config, List<u8>>()
-  for key, piece in divided.pieces { files[key] = encode(PieceTag { key, split_id }, piece) }
-  Bundle { divided, files }
+  for key, piece in divided.pieces {
+    invariant every done, _ in files { divided.pieces.has(done) }
+    invariant every done, resources in divided.pieces {
+      _rest.has(done)
+        or (files.get(done) is some(file)
+          and is_file_of(file, PieceTag { key: done, split_id }, resources))
+    }
+
+    files[key] = encode(PieceTag { key, split_id }, piece)
+  }
+
+  Bundle { divided, files: by_name(files) }
+}
+
+fn by_name(take files: Map<Config, List<u8>>) -> Map<Text, List<u8>> {
+  claim every key, file in old files { result.get(file_name(key)) == file }
+  claim every name, _ in result {
+    any key, _ in old files { name == file_name(key) }
+  }
+
+  var named = Map<Text, List<u8>>()
+  for key, file in take files {
+    prove every other: Config { other == key or file_name(other) != file_name(key) } by {
+      pieces_never_share_a_name(other, key)
+    }
+
+    named[file_name(key)] = file
+  }
+
+  named
 }
 
 // A checksum of what was split, which lets a reader notice pieces that were mixed up by accident.
@@ -28,7 +74,16 @@ pub fn split_id_of(whole_file: [u8], devices: [Device]) -> u64 {
 }
 
 pub fn file_name(key: Config) -> Text {
+  claim result.ends_with(".rtb")
+
   if key == base { "base.rtb" } else { "{config_text(key)}.rtb" }
+}
+
+pub proof fn pieces_never_share_a_name(a: Config, b: Config) {
+  claim (file_name(a) == file_name(b)) == (a == b)
+
+  texts_differ(a, b)
+  texts_differ(b, a)
 }
 
 // Puts the base first, and the rest in order of name.
@@ -42,7 +97,12 @@ pub fn Bundle.downloads_csv(self, listed: [Listed]) -> Text {
   out.write_row(["device", "qualifiers", "file", "bytes"])
   for entry in listed {
     for key in in_order(@divided.downloads[entry.device].keys()) {
-      out.write_row([entry.name, device_text(entry.device), file_name(key), "{@files[key].size}"])
+      out.write_row([
+        entry.name,
+        device_text(entry.device),
+        file_name(key),
+        "{@files[file_name(key)].size}",
+      ])
     }
   }
 

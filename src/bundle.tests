@@ -19,7 +19,7 @@ test "the CSV has a row for each download" {
   bundle = Bundle(split(source.parse("0x1 a\nfr = #000000"), [device]), 1)
   expect bundle.downloads_csv([Listed { name: "Paris, 6e", device }]).lines() == [
     "device,qualifiers,file,bytes",
-    "\"Paris, 6e\",fr-normal-hdpi,base.rtb,{bundle.files[base].size}",
-    "\"Paris, 6e\",fr-normal-hdpi,fr.rtb,{bundle.files[parse_config("fr")].size}",
+    "\"Paris, 6e\",fr-normal-hdpi,base.rtb,{bundle.files["base.rtb"].size}",
+    "\"Paris, 6e\",fr-normal-hdpi,fr.rtb,{bundle.files["fr.rtb"].size}",
   ]
 }

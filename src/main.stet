@@ -3,7 +3,7 @@ import cli
 import file_trees
 import io
 import system
-import ./bundle { Bundle, file_name, split_id_of }
+import ./bundle { Bundle, list_name, split_id_of }
 import ./devices { Listed }
 import ./install { install }
 import ./lines { LineError }
@@ -168,8 +168,8 @@ fn save_bundle(folder: cli.File, shipped: Bundle, listed: [Listed]) {
   }
 
   file_trees.save_tree_with(folder.path(), options, (edit tree) => {
-    for key, contents in shipped.files { tree.add_file(file_name(key), add => add(contents)) }
-    tree.add_file("downloads.csv", add => add(shipped.downloads_csv(listed)))
+    for name, contents in shipped.files { tree.add_file(name, add => add(contents)) }
+    tree.add_file(list_name, add => add(shipped.downloads_csv(listed)))
   }) catch e {
     fail cant_write("{folder.text()}: {e}")
   }

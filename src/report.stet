@@ -28,9 +28,10 @@ fn variant_count(resources: Table) -> Int {
 
 fn pieces_table(bundle: Bundle) -> Text {
   var rows: List<List<Text>> = [["PIECE", "VARIANTS", "BYTES"]]
-  for key in in_order(bundle.files.keys()) {
+  for key in in_order(bundle.divided.pieces.keys()) {
     variants = variant_count(bundle.divided.pieces[key])
-    rows.push([file_name(key), variants.with_commas(), bundle.files[key].size.with_commas()])
+    name = file_name(key)
+    rows.push([name, variants.with_commas(), bundle.files[name].size.with_commas()])
   }
 
   unicode.format_table(rows, [:left, :right, :right])
@@ -40,7 +41,7 @@ fn downloads_table(bundle: Bundle, listed: [Listed], whole_bytes: Size) -> Text 
   var rows: List<List<Text>> = [["DEVICE", "BYTES", "OF WHOLE", "DOWNLOADS"]]
   for entry in listed {
     keys = in_order(bundle.divided.downloads[entry.device].keys())
-    total = keys.sum(key => bundle.files[key].size)
+    total = keys.sum(key => bundle.files[file_name(key)].size)
     percent = (total * 100).ceil_div(whole_bytes)
     rows.push([entry.name, total.with_commas(), "{percent}%", keys.map(file_name).join(" ")])
   }

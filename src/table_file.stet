@@ -40,9 +40,20 @@ pub spec fn is_piece_for(key: Config, piece: Table) -> Bool {
   }
 }
 
+// These bytes hold the tag and the resources. Unlike a call of `decode`, proofs can use this
+// freely.
+pub spec fn is_file_of(file: [u8], tag: PieceTag?, resources: Table) -> Bool {
+  opaque
+
+  check_header(file) returns encoded and any body: Body {
+    bytes.spells(encoded, body) and body.tag == tag and body.packed.holds(resources)
+  }
+}
+
 pub fn encode(tag: PieceTag?, resources: Table) -> List<u8> {
   // A table or a piece reads back as it was written, from its own file alone.
   claim decode(result) == TableFile { tag, resources }
+  claim is_file_of(result, tag, resources)
   claim terminates
   claim never panics
 
@@ -80,6 +91,14 @@ fn matches_tag(tag: PieceTag, piece: Table) -> Bool {
 
 // This doesn't check what the file holds, so commands use `load`.
 pub fn decode(file: [u8]) -> TableFile {
+  claim every tag: PieceTag? {
+    every resources: Table {
+      if is_file_of(file, tag, resources) {
+        succeeds and result.tag == tag and result.resources == resources
+      }
+    }
+  }
+
   claim terminates
   claim never panics
 

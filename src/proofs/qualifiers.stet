@@ -42,3 +42,14 @@ proof fn joined_words_split(words: [[u8]], count: Int) {
     parts_one(words[0], '-')
   }
 }
+
+// This follows from the round trip too, but only where `parse_config` is known to return.
+pub proof fn texts_differ(a: Config, b: Config) {
+  claim (config_text(a) == config_text(b)) == (a == b)
+  claim config_text(a) != "base"
+
+  if a != unqualified { joined_words_split(config_words(a), config_words(a).size) }
+  if b != unqualified { joined_words_split(config_words(b), config_words(b).size) }
+  prove if config_words(a) == config_words(b) { a == b }
+  prove config_words(a) != ["base"]
+}
