@@ -1,8 +1,6 @@
 // The files that a split is shipped as.
 import crc
-import csv
 import ./config { Config, Device }
-import ./devices { Listed }
 import ./qualifiers { config_text, device_text, texts_differ }
 import ./split { Split, base }
 import ./table_file { PieceTag, TableFile, decode, encode, is_file_of }
@@ -88,23 +86,23 @@ pub proof fn pieces_never_share_a_name(a: Config, b: Config) {
 
 // Puts the base first, and the rest in order of name.
 pub fn in_order(keys: [Config]) -> List<Config> {
+  claim is_permutation(result, keys)
+
   keys.sorted_by(key => (key != base, file_name(key)))
 }
 
-// A row for each file that each device must download.
-pub fn Bundle.downloads_csv(self, listed: [Listed]) -> Text {
-  var out = csv.Writer.for_programs(',', line_ending: :lf)
-  out.write_row(["device", "qualifiers", "file", "bytes"])
-  for entry in listed {
-    for key in in_order(@divided.downloads[entry.device].keys()) {
-      out.write_row([
-        entry.name,
-        device_text(entry.device),
-        file_name(key),
-        "{@files[file_name(key)].size}",
-      ])
+// These are the names of the pieces that the device needs, each once.
+pub spec fn Bundle.are_files_for(self, device: Device, names: [Text]) -> Bool {
+  @divided.downloads.get(device) is some(keys)
+    and names.size == keys.size
+    and (every key in keys { names.has(file_name(key)) })
+    and every name in names {
+      any key in keys { name == file_name(key) }
     }
-  }
+}
 
-  out.take_text()
+pub fn Bundle.files_for(self, device: Device) -> List<Text> {
+  claim @are_files_for(device, result)
+
+  in_order(@divided.downloads[device].keys()).map(file_name)
 }

@@ -6,6 +6,7 @@ import ./qualifiers { parse_device }
 pub data Listed { name: Text, device: Device }
 
 pub fn parse(text: Str) -> List<Listed> {
+  claim if succeeds { result.all_distinct(entry => entry.name) }
   claim terminates
   claim never panics
 

@@ -5,6 +5,7 @@ import io
 import system
 import ./bundle { Bundle, list_name, split_id_of }
 import ./devices { Listed }
+import ./download_list { csv_text, downloads }
 import ./install { install }
 import ./lines { LineError }
 import ./listing
@@ -169,7 +170,7 @@ fn save_bundle(folder: cli.File, shipped: Bundle, listed: [Listed]) {
 
   file_trees.save_tree_with(folder.path(), options, (edit tree) => {
     for name, contents in shipped.files { tree.add_file(name, add => add(contents)) }
-    tree.add_file(list_name, add => add(shipped.downloads_csv(listed)))
+    tree.add_file(list_name, add => add(csv_text(downloads(shipped, listed))))
   }) catch e {
     fail cant_write("{folder.text()}: {e}")
   }
