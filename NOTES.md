@@ -13,8 +13,8 @@
   List a phone once for each language that it should be able to switch to.
 
 ## Rules that must always hold
-1. Every listed device gets the same value for every resource from its pieces as from the whole
-   table, even through references.
+1. Every listed device gets the same value for every resource from the files that downloads.csv
+   names for it as from the whole table, even through references.
 2. Resource numbers never change, and no piece has a variant that the whole table doesn't.
 3. A variant is dropped only when no listed device selects it.
 4. A phone chooses by the fixed order of preferences, and never by the order in a file. It's never

@@ -2,6 +2,7 @@
 import ./config { Config, Device }
 import ./resolve { Outcome, leads_to, resolve, resolves_to, same_picks_lead_to_the_same }
 import ./resources { Id, Section, Table, Variant }
+import ./soundness { is_sound }
 import ./split { Split, home_of, split }
 
 part proofs/install

@@ -3,22 +3,22 @@ import cli
 import file_trees
 import io
 import system
-import ./bundle { Bundle, list_name, split_id_of }
+import ./bundle { list_name, split_id_of }
 import ./devices { Listed }
-import ./download_list { csv_text, downloads }
+import ./download_list { csv_text }
 import ./install { install }
 import ./lines { LineError }
 import ./listing
 import ./qualifiers { parse_device }
 import ./report
 import ./resources { Table }
+import ./shipment { Shipment, ship }
 import ./soundness { Flaw, check_sound, is_sound }
 import ./source
-import ./split { split }
 import ./table_file { TableFile, belong_together }
 
 // Whatever the files hold, only a sound table is split or resolved.
-claim before split(whole, _) { is_sound(whole) }
+claim before ship(whole, listed, _) { is_sound(whole) and listed.all_distinct(entry => entry.name) }
 claim before listing.resolved_text(resources, _) { is_sound(resources) }
 claim never uses table_file.decode except [table_file.load]
 claim never uses install except [install_files]
@@ -100,9 +100,9 @@ fn split_table(whole_file: cli.File, list_file: cli.File, out: cli.File?) {
   listed = read_devices(list_file)
   targets = listed.map(entry => entry.device)
 
-  shipped = Bundle(split(whole, targets), split_id_of(contents, targets))
-  if out is some(folder) { save_bundle(folder, shipped, listed) }
-  print(report.summary(whole, contents.size, listed, shipped))
+  shipment = ship(whole, listed, split_id_of(contents, targets))
+  if out is some(folder) { save_shipment(folder, shipment) }
+  print(report.summary(whole, contents.size, listed, shipment.bundle))
   for warning in report.warnings(whole, targets) { io.print_error("ressplit: warning: {warning}") }
 }
 
@@ -160,7 +160,7 @@ fn read_devices(file: cli.File) -> List<Listed> {
 }
 
 // The folder has to be new or empty, so that no piece of an earlier split is left among these.
-fn save_bundle(folder: cli.File, shipped: Bundle, listed: [Listed]) {
+fn save_shipment(folder: cli.File, shipment: Shipment) {
   options = system.TreeOptions {
     max_total_bytes: system.no_limit,
     max_entries: system.no_limit,
@@ -169,8 +169,8 @@ fn save_bundle(folder: cli.File, shipped: Bundle, listed: [Listed]) {
   }
 
   file_trees.save_tree_with(folder.path(), options, (edit tree) => {
-    for name, contents in shipped.files { tree.add_file(name, add => add(contents)) }
-    tree.add_file(list_name, add => add(csv_text(downloads(shipped, listed))))
+    for name, contents in shipment.bundle.files { tree.add_file(name, add => add(contents)) }
+    tree.add_file(list_name, add => add(csv_text(shipment.rows)))
   }) catch e {
     fail cant_write("{folder.text()}: {e}")
   }

@@ -72,3 +72,18 @@ fn check_section(section: Section, names: Map<Id, Text>) {
     if value is :reference(target) and not names.has(target) { fail Flaw.unnamed(target) }
   }
 }
+
+// Leaving out variants can't make a table unsound.
+pub proof fn part_with_all_names_is_sound(some_of: Table, whole: Table) {
+  require is_sound(whole), some_of.names == whole.names
+  require every id: Id {
+    every config: Config {
+      if some_of.value(id, config) is some(value) { whole.value(id, config) == value }
+    }
+  }
+
+  claim is_sound(some_of)
+
+  prove every id, name in some_of.names { whole.names.get(id) == name }
+  prove are_sound_names(some_of.names)
+}

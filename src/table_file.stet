@@ -5,8 +5,10 @@ import crc
 import ./config { Config }
 import ./pool { Packed, pack }
 import ./resources { Id, Table }
-import ./soundness { check_sound, is_sound }
+import ./soundness { check_sound, is_sound, part_with_all_names_is_sound }
 import ./split { base, home_of }
+
+part proofs/table_file
 
 const magic: [u8] = "RTB1"
 
@@ -40,13 +42,28 @@ pub spec fn is_piece_for(key: Config, piece: Table) -> Bool {
   }
 }
 
-// These bytes hold the tag and the resources. Unlike a call of `decode`, proofs can use this
-// freely.
+// These bytes hold the tag and the resources. Proofs say this in place of calling `decode`, which
+// isn't known to return since it could run out of memory.
 pub spec fn is_file_of(file: [u8], tag: PieceTag?, resources: Table) -> Bool {
   opaque
 
   check_header(file) returns encoded and any body: Body {
     bytes.spells(encoded, body) and body.tag == tag and body.packed.holds(resources)
+  }
+}
+
+pub spec fn is_valid_file(file: [u8]) -> Bool {
+  any written: TableFile {
+    is_file_of(file, written.tag, written.resources) and written.is_valid()
+  }
+}
+
+// `found` is whatever was written in the file.
+pub spec fn reads_as(file: [u8], found: TableFile) -> Bool {
+  every tag: PieceTag? {
+    every resources: Table {
+      if is_file_of(file, tag, resources) { found.tag == tag and found.resources == resources }
+    }
   }
 }
 
@@ -67,12 +84,20 @@ pub fn load(file: [u8]) -> TableFile {
   }
 
   claim if decode(file) returns held and held.is_valid() { succeeds }
+  claim if is_valid_file(file) { succeeds }
+  claim if succeeds { reads_as(file, result) }
 
   // No file can make a reader hang or crash.
   claim terminates
   claim never panics
 
   held = decode(file)
+  prove every written: TableFile {
+    if is_file_of(file, written.tag, written.resources) and written.is_valid() { held.is_valid() }
+  } by {
+    equal_file_is_valid(held, written)
+  }
+
   if held.tag is some(tag) and not matches_tag(tag, held.resources) {
     fail Unreadable.not_as_tagged
   }

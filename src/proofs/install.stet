@@ -27,6 +27,7 @@ proof fn download_is_enough(
   require is_download(divided, device, pieces), is_union(installed, pieces)
   claim is_enough(installed, whole, device)
   claim every id, name in whole.names { installed.names.get(id) == name }
+  claim is_part_of(installed, whole)
 
   prove every piece in pieces {
     every key in divided.downloads[device] {
@@ -55,6 +56,20 @@ proof fn download_is_enough(
   }
 
   covering_part_is_enough(whole, divided, device, installed)
+}
+
+pub proof fn download_is_sound(
+  whole: Table,
+  divided: Split,
+  device: Device,
+  pieces: [Table],
+  installed: Table,
+) {
+  require is_sound(whole), divided.is_faithful_to(whole), divided.serves(whole, device)
+  require is_download(divided, device, pieces), is_union(installed, pieces)
+  claim is_sound(installed) and installed.names == whole.names
+
+  download_is_enough(whole, divided, device, pieces, installed)
 }
 
 spec fn is_copy_of(piece: Table, divided: Split, key: Config) -> Bool {
