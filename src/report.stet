@@ -1,13 +1,13 @@
 // What `split` tells its user.
 import unicode
 import ./bundle { Bundle, file_name, in_order }
-import ./config { Device }
+import ./config { Config, Device, unqualified }
 import ./devices { Listed }
 import ./listing { name_of }
 import ./qualifiers { config_text, device_text }
 import ./resolve { resolve }
 import ./resources { Table }
-import ./split { Split }
+import ./split { Split, split }
 
 pub fn summary(whole: Table, whole_bytes: Size, listed: [Listed], bundle: Bundle) -> Text {
   require whole_bytes > 0
@@ -37,25 +37,65 @@ fn pieces_table(bundle: Bundle) -> Text {
   unicode.format_table(rows, [:left, :right, :right])
 }
 
+data Cost { files: List<Text>, bytes: Int, percent: Int }
+
+fn cost_of(bundle: Bundle, device: Device, whole_bytes: Size) -> Cost {
+  require whole_bytes > 0
+
+  // The bytes are those of the files that the device downloads.
+  claim bundle.are_files_for(device, result.files)
+  claim result.bytes == result.files.sum(name => bundle.files.get(name)?.size else 0)
+
+  // The percentage never understates a download, and overstates it by less than a point.
+  claim (result.percent - 1) * whole_bytes < 100 * result.bytes <= result.percent * whole_bytes
+
+  files = bundle.files_for(device)
+  bytes = files.sum(name => bundle.files[name].size)
+  Cost { files, bytes, percent: (bytes * 100).ceil_div(whole_bytes) }
+}
+
 fn downloads_table(bundle: Bundle, listed: [Listed], whole_bytes: Size) -> Text {
   var rows: List<List<Text>> = [["DEVICE", "BYTES", "OF WHOLE", "DOWNLOADS"]]
   for entry in listed {
-    keys = in_order(bundle.divided.downloads[entry.device].keys())
-    total = keys.sum(key => bundle.files[file_name(key)].size)
-    percent = (total * 100).ceil_div(whole_bytes)
-    rows.push([entry.name, total.with_commas(), "{percent}%", keys.map(file_name).join(" ")])
+    cost = cost_of(bundle, entry.device, whole_bytes)
+    rows.push([entry.name, cost.bytes.with_commas(), "{cost.percent}%", cost.files.join(" ")])
   }
 
   unicode.format_table(rows, [:left, :right, :right])
 }
 
-fn dropped_table(whole: Table, divided: Split) -> Text {
-  var rows = List<List<Text>>()
-  for config, section in whole.sections {
-    dropped = section.count((id, _) => not divided.keeps(id, config))
-    if dropped > 0 { rows.push([config_text(config), dropped.with_commas()]) }
+// How many variants each config lost. One that lost none is left out.
+fn dropped_counts(whole: Table, divided: Split) -> Map<Config, Int> {
+  claim every config, count in result { count > 0 and whole.sections.has(config) }
+  claim every config, section in whole.sections {
+    (result.get(config) else 0) == section.count((id, _) => not divided.keeps(id, config))
   }
 
+  var counts = Map<Config, Int>()
+  for config, section in whole.sections {
+    dropped = section.count((id, _) => not divided.keeps(id, config))
+    if dropped > 0 { counts[config] = dropped }
+  }
+
+  counts
+}
+
+// A config's count is of its variants that no listed device selects, and defaults aren't counted.
+pub proof fn dropped_counts_are_of_unselected_variants(
+  whole: Table,
+  devices: [Device],
+  config: Config,
+) {
+  require whole.sections.has(config)
+  claim (dropped_counts(whole, split(whole, devices)).get(config) else 0)
+    == whole.sections[config].count((id, _) => {
+      config != unqualified and not any device in devices { whole.selects(device, id, config) }
+    })
+}
+
+fn dropped_table(whole: Table, divided: Split) -> Text {
+  var rows = dropped_counts(whole, divided)
+    .map((config, count) => [config_text(config), count.with_commas()].list())
   if rows.is_empty() { return "No variant was dropped.\n" }
   rows.sort()
   rows.insert(0, ["DROPPED", "VARIANTS"])

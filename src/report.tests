@@ -1,6 +1,5 @@
 import ./qualifiers { parse_device }
 import ./source
-import ./split { split }
 
 test "missing values and cycles get one warning for each kind of device" {
   whole = source.parse("0x2 b\nfr = #000000\n0x1 a\ndefault = @a\nfr = @b")
@@ -10,4 +9,15 @@ test "missing values and cycles get one warning for each kind of device" {
 
 test "the report says when nothing was dropped" {
   expect dropped_table(Table {}, split(Table {}, [])) == "No variant was dropped.\n"
+}
+
+test "a percentage is only rounded up if it isn't whole, and may pass 100" {
+  device = parse_device("fr-mdpi")
+  bundle = Bundle(split(Table {}, [device]), 1)
+  bytes = bundle.files["base.rtb"].size
+  expect cost_of(bundle, device, bytes * 4) == Cost { files: ["base.rtb"], bytes, percent: 25 }
+  expect cost_of(bundle, device, bytes * 4 - 1).percent == 26
+  expect cost_of(bundle, device, bytes * 4 + 1).percent == 25
+  expect cost_of(bundle, device, 1 << 40).percent == 1
+  expect cost_of(bundle, device, 1).percent == bytes * 100
 }
