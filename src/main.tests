@@ -2,6 +2,7 @@
 import csv
 import ./config { unqualified }
 import ./qualifiers { device_text, parse_config }
+import ./report_model { Expected }
 import ./samples { SampleDevice, SampleVariant, table_of }
 import server/scenarios {
   CommandResult, check_all_or_nothing, check_concurrent, read_file, read_file_bytes, run_command,
@@ -109,6 +110,35 @@ test "split reports each device's downloads, with or without saving them" with s
     expect run_command("split bank.rtb devices.txt") == expected
     expect run_command("split bank.rtb devices.txt -o out") == expected
     expect read_file_bytes("out/fr.rtb")?.size == 250
+  })
+}
+
+type DeviceList = List<SampleDevice> where 1 <= it.size <= 5
+
+fn size_of(path: Str) -> Int {
+  read_file_bytes(path)?.size else panic("{path} wasn't saved")
+}
+
+test "the report, the warnings and downloads.csv agree with the model and the saved files" (
+  variants: List<SampleVariant>,
+  samples: DeviceList,
+  label_size: u16,
+) with scenarios {
+  var whole = table_of(variants)
+  whole.put(0, parse_config("fr"), :label("x".repeat(label_size)))
+  expected = Expected { whole, devices: samples.map(sample => sample.device()) }
+  var list = ""
+  for at, device in expected.devices { list.add("d{at} = {device_text(device)}\n") }
+  with_tool(() => {
+    write_file("t.rtb", table_file.encode(none, whole))
+    write_file("d.txt", list)
+    ran = run_command("split t.rtb d.txt -o out")
+    expect ran.exit_code == 0
+    sizes = Map.of(expected.pieces(), name => (name, size_of("out/{name}")))
+    expect ran.stdout.lines().map(line => line.words().list().join(" "))
+      == expected.report(size_of("t.rtb"), sizes)
+    expect ran.stderr == expected.warnings()
+    expect read_file("out/downloads.csv") == expected.download_list(sizes)
   })
 }
 

@@ -25,6 +25,15 @@ BEGIN {
 "$PROGRAM" split large.rtb devices.txt -o pieces > report
 grep -q '^xxxhdpi  *2,000$' report
 
+# The folder has just the pieces that the report lists, at the sizes that it gives.
+tr -d , < report | awk '$1 ~ /[.]rtb$/ { print $3, "pieces/" $1 }' | sort > reported
+wc -c pieces/*.rtb | awk '$2 != "total" { print $1, $2 }' | sort | cmp - reported
+
+# The variants in the pieces and the 2,000 that were dropped add up to the whole table's.
+[ "$(tr -d , < report | awk '$1 ~ /[.]rtb$/ { kept += $2 } END { print kept }')" = 664000 ]
+grep -q ' 20,000 resources and 666,000 variants ' report
+
+whole=$(wc -c < large.rtb)
 for name in d0 d4321 d9999; do
   device=$(sed -n "s/^$name = //p" devices.txt)
   files=$(awk -F, -v name="$name" '$1 == name { print "pieces/" $3 }' pieces/downloads.csv)
@@ -32,6 +41,8 @@ for name in d0 d4321 d9999; do
   "$PROGRAM" resolve -d "$device" $files > from_pieces
   cmp from_whole from_pieces
   [ "$(grep -c '"$' from_pieces)" = 20000 ]
+  bytes=$(cat $files | wc -c)
+  tr -d , < report | grep -q "^$name  *$((bytes))  *$(((100 * bytes + whole - 1) / whole))% "
 done
 
 # One chain of 200,000 references, which ends in English and is a cycle in French.
