@@ -1,5 +1,6 @@
 // Dividing a table into a base and optional pieces.
 import ./config { Config, Device, unqualified }
+import ./preferences { fits }
 import ./resources { Id, Table, Value, Variant }
 
 // A piece is known by the language and screen type of its variants, which is a Config with no
@@ -7,7 +8,12 @@ import ./resources { Id, Table, Value, Variant }
 pub const base = unqualified
 
 // The piece that a variant belongs in. A language's regions share one.
-pub fn home_of(config: Config) -> Config { Config { ..config, region: none } }
+pub fn home_of(config: Config) -> Config {
+  claim result.language == config.language and result.region is none
+  claim result.size == config.size and result.density == config.density
+
+  Config { ..config, region: none }
+}
 
 pub data Split {
   pieces: Map<Config, Table>,
@@ -114,6 +120,13 @@ pub fn split(whole: Table, devices: [Device]) -> Split {
   }
 
   divided
+}
+
+// Nobody pays to download another language, or what's only for a larger screen.
+pub proof fn downloads_fit_their_device(whole: Table, devices: [Device], device: Device) {
+  claim if split(whole, devices).downloads.get(device) is some(keys) {
+    every key in keys { fits(key, device) }
+  }
 }
 
 fn defaults_of(whole: Table) -> Table {
