@@ -24,6 +24,9 @@ pub fn source_text(resources: Table) -> Text {
 
 // Writes a line for each resource, in order of number, with its final value on the device.
 pub fn resolved_text(resources: Table, device: Device) -> Text {
+  claim terminates
+  claim never panics
+
   outcomes = resolve(resources, device)
   var text = ""
   for id in resources.names.keys().sorted() {

@@ -11,6 +11,7 @@ import ./split { Split, split }
 
 pub fn summary(whole: Table, whole_bytes: Size, listed: [Listed], bundle: Bundle) -> Text {
   require whole_bytes > 0
+  claim terminates
 
   resources = whole.names.size.with_noun("resource", "resources")
   variants = variant_count(whole).with_noun("variant", "variants")
@@ -104,6 +105,8 @@ fn dropped_table(whole: Table, divided: Split) -> Text {
 
 // A warning for each kind of device that even the whole table leaves without some value.
 pub fn warnings(whole: Table, devices: [Device]) -> List<Text> {
+  claim terminates
+
   Set.of(devices).filter_map(device => {
     unresolved = resolve(whole, device)
       .filter_map((id, outcome) => if outcome is :found(_) { none } else { some(id) })

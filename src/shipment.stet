@@ -23,6 +23,8 @@ pub fn ship(whole: Table, listed: [Listed], split_id: u64) -> Shipment {
     every entry in listed { result.serves(whole, entry, split_id) }
   }
 
+  claim terminates
+
   bundle = Bundle(split(whole, listed.map(entry => entry.device)), split_id)
   rows = downloads(bundle, listed)
   Shipment { bundle, rows }
