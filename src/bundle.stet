@@ -80,7 +80,6 @@ pub fn file_name(key: Config) -> Text {
 pub proof fn pieces_never_share_a_name(a: Config, b: Config) {
   claim (file_name(a) == file_name(b)) == (a == b)
 
-  texts_differ(a, b)
   texts_differ(b, a)
 }
 

@@ -73,8 +73,8 @@ fn write_csv(rows: [List<Text>]) -> Text {
 
   var out = csv.Writer.for_programs(',', line_ending: :lf)
   for at, row in rows {
+    // The text so far reads back as the rows so far.
     invariant csv.is_written_table(out.pending_text(), rows[..at], ',', false)
-    invariant not out.escapes_formulas() and out.separator_byte() == ','
 
     spec before = out.pending_text()
     out.write_row(row)

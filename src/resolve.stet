@@ -99,11 +99,7 @@ fn follow(picks: Map<Id, Variant>, start: Id, edit outcomes: Map<Id, Outcome>) {
     at = target
   }
 
-  for id in path {
-    invariant every done in path { _rest.has(done) or outcomes.has(done) }
-
-    outcomes[id] = end
-  }
+  for id in path { outcomes[id] = end }
 
   outcomes[at] = end
 }

@@ -83,7 +83,4 @@ pub proof fn part_with_all_names_is_sound(some_of: Table, whole: Table) {
   }
 
   claim is_sound(some_of)
-
-  prove every id, name in some_of.names { whole.names.get(id) == name }
-  prove are_sound_names(some_of.names)
 }

@@ -19,7 +19,6 @@ pub fn parse(text: Str) -> Table {
   // Variants are read once every name is known, since a reference may point forward.
   var variant_lines = List<(Id, Line)>(), current: Id? = none
   for line in content_lines(text) {
-    invariant whole.sections.is_empty()
     invariant every id, name in whole.names { is_name(name) and ids.get(name) == id }
     invariant every _, id in ids { whole.names.has(id) }
     invariant if current is some(id) { whole.names.has(id) }
@@ -38,13 +37,7 @@ pub fn parse(text: Str) -> Table {
     }
   }
 
-  spec names = whole.names
-  for (id, line) in variant_lines {
-    invariant identical(whole.names, names) and is_sound(whole)
-
-    add_variant(edit whole, id, line, ids)
-  }
-
+  for (id, line) in variant_lines { add_variant(edit whole, id, line, ids) }
   whole
 }
 

@@ -162,29 +162,4 @@ proof fn covering_part_is_enough(whole: Table, divided: Split, device: Device, i
   require divided.serves(whole, device), is_part_of(installed, whole)
   require every key in divided.downloads[device] { covers(installed, divided, key) }
   claim is_enough(installed, whole, device)
-
-  prove every id: Id {
-    every config: Config {
-      if whole.selects(device, id, config) { installed.value(id, config) is not none }
-    }
-  } by {
-    selected_is_installed(whole, divided, device, installed, id, config)
-  }
-}
-
-proof fn selected_is_installed(
-  whole: Table,
-  divided: Split,
-  device: Device,
-  installed: Table,
-  id: Id,
-  config: Config,
-) {
-  require divided.serves(whole, device), whole.selects(device, id, config)
-  require every key in divided.downloads[device] { covers(installed, divided, key) }
-  claim installed.value(id, config) is not none
-
-  prove divided.downloads[device].has(home_of(config))
-  prove divided.value(home_of(config), id, config) is not none
-  prove covers(installed, divided, home_of(config))
 }

@@ -11,8 +11,4 @@ proof fn equal_file_is_valid(file: TableFile, other: TableFile) {
       file.resources.value(id, config) == other.resources.value(id, config)
     }
   }
-
-  if is_sound(other.resources) {
-    part_with_all_names_is_sound(file.resources, other.resources)
-  }
 }
