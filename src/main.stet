@@ -114,17 +114,20 @@ fn resolve_files(files: Files, qualifiers: Str) {
   print(listing.resolved_text(install_files(files.map(read_table)), device))
 }
 
-fn install_files(files: [TableFile]) -> Table {
+fn install_files(take files: List<TableFile>) -> Table {
   // It accepts exactly the files that belong together and add up to a sound table.
-  spec together = install(files.map(file => file.resources))
-  claim succeeds == (belong_together(files.map(file => file.tag)) and is_sound(together))
+  spec together = install((old files).map(file => file.resources))
+  claim succeeds == (belong_together((old files).map(file => file.tag)) and is_sound(together))
   claim if succeeds { identical(result, together) }
 
   table_file.check_together(files.map(file => file.tag)) catch e {
     fail Failure { trouble: :invalid_input, message: e.message }
   }
 
-  installed = install(files.map(file => file.resources))
+  // A `map` would copy each table.
+  var pieces = List<Table>()
+  for file in take files { pieces.push(file.resources) }
+  installed = install(pieces)
   check_sound(installed) catch flaw {
     fail Failure { trouble: :invalid_input, message: "these pieces don't fit their base: {flaw}" }
   }
