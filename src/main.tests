@@ -154,6 +154,20 @@ test "split refuses a piece, and a device list that's wrong or empty" with scena
   })
 }
 
+// Some editors begin a file with a byte-order mark, and put a no-break space before a sign.
+test "two device lists that were joined have the names that they show" with scenarios {
+  with_tool(() => {
+    write_file("d.txt", "\u{feff}London = en-mdpi\n\u{feff}Paris\u{a0}= fr-mdpi\n")
+    expect run_command("split bank.rtb d.txt -o out").exit_code == 0
+    rows = csv.rows(read_file("out/downloads.csv") else panic("there's no list"), ',')
+    expect rows.filter(row => row[0] == "Paris").map(row => row[2])
+      == ["base.rtb", "fr.rtb", "mdpi.rtb"]
+    write_file("d.txt", "\u{feff}Paris = fr-mdpi\n\u{feff}Paris = fr-hdpi\n")
+    expect run_command("split bank.rtb d.txt")
+      == refusal(1, "d.txt: line 2: there's already a device named Paris")
+  })
+}
+
 test "split leaves a folder that's in use alone" with scenarios {
   with_tool(() => {
     write_file("out/es.rtb", "old")
