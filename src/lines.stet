@@ -1,4 +1,5 @@
 // What the text formats share: one item on each line, and comment lines that begin with #.
+import unicode
 
 pub data Line { number: Int, text: Str }
 pub data LineError { number: Int, message: Text }
@@ -8,13 +9,23 @@ pub fn Line.error(self, message: Str) -> LineError { LineError { number: @number
 // Returns the lines that aren't blank or comments, without the space around them.
 pub fn content_lines(text: Str) -> List<Line> {
   var found = List<Line>()
-  for index, line in text.trim_prefix("\u{feff}").lines() {
-    trimmed = line.trim()
+  for index, line in text.lines() {
+    trimmed = trim_unseen(line)
     if trimmed.is_empty() or trimmed.starts_with("#") { continue }
     found.push(Line { number: index + 1, text: trimmed })
   }
 
   found
+}
+
+// Removes the spaces and invisible marks at either end, such as a joined file's byte-order mark.
+pub fn trim_unseen(text: Str) -> Str {
+  unicode.trim_where(text, c => c.is_space() or is_stray_mark(c))
+}
+
+fn is_stray_mark(c: Char) -> Bool {
+  // Variation selectors and tags change how the character before them looks.
+  unicode.is_default_ignorable(c) and c is not '\u{fe00}'..='\u{fe0f}' | '\u{e0020}'..='\u{e01ef}'
 }
 
 expect content_lines("\u{feff}# note\r\n\r\n  a #1\r\n") == [Line { number: 3, text: "a #1" }]

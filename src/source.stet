@@ -4,7 +4,7 @@
 //       default = "Hello"
 //       fr-CA = "Allô"
 import json
-import ./lines { Line, content_lines }
+import ./lines { Line, content_lines, trim_unseen }
 import ./qualifiers { parse_config }
 import ./resources { Id, Table, Value }
 import ./soundness { is_name, is_sound }
@@ -60,12 +60,12 @@ fn add_variant(edit whole: Table, id: Id, line: Line, ids: Map<Text, Id>) {
   claim is_sound(whole) and identical(whole.names, old whole.names)
 
   (left, some(right)) = line.text.cut('=') else fail line.error("expected QUALIFIERS = VALUE")
-  config = parse_config(left.trim()) catch e { fail line.error("{e}") }
+  config = parse_config(trim_unseen(left)) catch e { fail line.error("{e}") }
   if whole.has(id, config) {
     fail line.error("{whole.names[id]} already has this variant")
   }
 
-  whole.put(id, config, parse_value(right.trim(), line, ids))
+  whole.put(id, config, parse_value(trim_unseen(right), line, ids))
 }
 
 fn parse_value(text: Str, line: Line, ids: Map<Text, Id>) -> Value {
