@@ -51,6 +51,18 @@ test "compile and dump say what's wrong with their files" with scenarios {
   })
 }
 
+test "a comment doesn't swallow the lines that follow a carriage return" with scenarios {
+  with_tool(() => {
+    hidden = "this comment has a line break that isn't LF or CR LF"
+    before = read_file_bytes("bank.rtb")
+    write_file("cr.txt", bank.replace("\n", "\r"))
+    expect run_command("compile cr.txt -o bank.rtb") == refusal(1, "cr.txt: line 1: {hidden}")
+    expect read_file_bytes("bank.rtb") == before
+    write_file("d.txt", "London = en-mdpi\n# France\rParis = fr-mdpi\n")
+    expect run_command("split bank.rtb d.txt") == refusal(1, "d.txt: line 2: {hidden}")
+  })
+}
+
 test "no command accepts a table that isn't sound" with scenarios {
   command = each("dump t.rtb", "resolve -d fr-mdpi t.rtb", "split t.rtb devices.txt -o out")
   with_tool(() => {
