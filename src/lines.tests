@@ -42,3 +42,57 @@ test "what can't be seen around a variant's parts changes nothing" (gaps: [Unsee
   whole = source.parse("{gaps[0].text}0x1 a{gaps[3].text}{padded("fr", "\"{label}\"", gaps)}")
   expect whole.names[1] == "a" and whole.sections[parse_config("fr")][1] == :label(label)
 }
+
+// Everything that Unicode takes as the end of a line.
+table Ending          | text: Str {
+  lf                  | "\n"
+  cr_lf               | "\r\n"
+  cr                  | "\r"
+  vertical_tab        | "\u{b}"
+  form_feed           | "\u{c}"
+  next_line           | "\u{85}"
+  line_separator      | "\u{2028}"
+  paragraph_separator | "\u{2029}"
+}
+
+type Content = item | comment | blank
+
+// Most lines end with LF, or nearly every file would be refused.
+data ShownLine { content: Content, ending: Ending? }
+
+// Checks a reader on a file whose items are named n0, n1 and so on, by their position.
+fn expect_no_line_is_lost(
+  shown: [ShownLine],
+  item_text: fn(Int) -> Text,
+  names_in: fn(Str) -> List<Text> fails LineError,
+) {
+  var text = "", expected = List<Text>()
+  for at, line in shown {
+    if line.content is :comment { text.add("# A note") }
+    if line.content is :item {
+      text.add(item_text(at))
+      expected.push("n{at}")
+    }
+
+    text.add(line.ending?.text else "\n")
+  }
+
+  found = names_in(text) catch _ {
+    expect shown.any(line => line.ending is some(ending) and ending is not :lf | :cr_lf)
+    return
+  }
+
+  expect found == expected
+}
+
+test "a device list is read in full, or refused for how a line ends" (shown: [ShownLine; 4]) {
+  expect_no_line_is_lost(
+    shown,
+    at => "n{at} = fr-mdpi",
+    text => { devices.parse(text).map(entry => entry.name) },
+  )
+}
+
+test "a source is read in full, or refused for how a line ends" (shown: [ShownLine; 4]) {
+  expect_no_line_is_lost(shown, at => "0x{at} n{at}", text => source.parse(text).names.values())
+}
