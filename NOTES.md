@@ -29,6 +29,8 @@
   references, `split` warns on standard error and still succeeds. `resolve` prints the reason in
   place of the value.
 - `split` refuses an empty device list, two devices with one name, and a piece in place of a table.
+- A line ends with LF or CR LF. A comment that goes on after any other line break, such as a lone
+  CR, is refused.
 - Spaces of any kind and invisible marks, such as a byte-order mark, are ignored at the ends of a
   line and around its `=`. Otherwise a device's name is kept and compared exactly as it's written.
 - `resolve` refuses pieces without their base, or from splits of different tables or device lists.

@@ -9,13 +9,23 @@ pub fn Line.error(self, message: Str) -> LineError { LineError { number: @number
 // Returns the lines that aren't blank or comments, without the space around them.
 pub fn content_lines(text: Str) -> List<Line> {
   var found = List<Line>()
-  for index, line in text.lines() {
-    trimmed = trim_unseen(line)
-    if trimmed.is_empty() or trimmed.starts_with("#") { continue }
-    found.push(Line { number: index + 1, text: trimmed })
+  for index, written in text.lines() {
+    line = Line { number: index + 1, text: trim_unseen(written) }
+    if line.text.starts_with("#") {
+      // An editor may show the rest as another line, which would be skipped unnoticed.
+      if line.text.chars.any(is_line_break) {
+        fail line.error("this comment has a line break that isn't LF or CR LF")
+      }
+    } else if not line.text.is_empty() {
+      found.push(line)
+    }
   }
 
   found
+}
+
+fn is_line_break(c: Char) -> Bool {
+  c is '\r' | '\u{b}' | '\u{c}' | '\u{85}' | '\u{2028}' | '\u{2029}'
 }
 
 // Removes the spaces and invisible marks at either end, such as a joined file's byte-order mark.
