@@ -45,3 +45,12 @@ test "a mistake is reported with its line" {
   expect complaint("0x1 a\nfr = #fff") == "2: a color is #rrggbb or #rrggbbaa"
   expect complaint("0x1 a\nfr = \"open").starts_with(`2: expected "a label"`)
 }
+
+test "half of a character's escape is refused, and a whole one is read" {
+  kind = each("", "icon ")
+  half = each(`\ud83d`, `\ude00`, `\ud83d!`, `\ude00\ud83d`)
+  expect complaint("0x1 a\nfr = {kind}\"Merci {half}\"")
+    == `2: this string has half of a pair of escapes, such as \ud83d\ude00`
+  whole = parse("0x1 a\ndefault = " + `"\ud83d\ude00 \\ud83d \ufffd"`)
+  expect whole.sections[unqualified][1] == :label("\u{1f600} \\ud83d \u{fffd}")
+}
