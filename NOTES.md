@@ -37,8 +37,9 @@
   Lists count as the same if they have the same qualifiers in the same order, whatever the names.
   It takes pieces in any order, and ignores a repeat. It doesn't refuse too few optional pieces, but
   shows what a phone with just those would see.
-- `compile` refuses a repeated number, name or variant, and a reference to an unknown name. It
-  replaces an existing output file, unless that's its source.
+- `compile` refuses a repeated number, name or variant, a reference to an unknown name, and an
+  escape for half a character, such as a lone `\ud83d`. It replaces an existing output file, unless
+  that's its source.
 - Every command refuses a whole table or a base that isn't sound, and a piece that holds another
   piece's variants or the base's names, with exit code 1. An optional piece's numbers are only
   checked by `resolve`, against its base.

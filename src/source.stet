@@ -83,6 +83,10 @@ fn parse_value(text: Str, line: Line, ids: Map<Text, Id>) -> Value {
 
   quoted = json.try_decode<Text>(text.trim_prefix("icon "))
     else fail line.error(`expected "a label", icon "a path", #rrggbb or @name`)
+  if json.has_lone_surrogate(text) {
+    fail line.error(`this string has half of a pair of escapes, such as \ud83d\ude00`)
+  }
+
   if text.starts_with("icon ") { :icon(quoted) } else { :label(quoted) }
 }
 
