@@ -25,3 +25,10 @@ test "a resource with no value says why" {
     "0x00000003 c = <circular reference>",
   ]
 }
+
+test "a label can't control the terminal, or reverse the text around it" {
+  whole = source.parse("0x1 a\ndefault = \"é\u{9b}2J\u{202e}\"")
+  expect source_text(whole).lines()[1] == `  default = "é\u009b2J\u202e"`
+  expect resolved_text(whole, Device { language: french, density: 160 }).lines()
+    == [`0x00000001 a = "é\u009b2J\u202e"`]
+}
