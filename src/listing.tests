@@ -32,3 +32,18 @@ test "a label can't control the terminal, or reverse the text around it" {
   expect resolved_text(whole, Device { language: french, density: 160 }).lines()
     == [`0x00000001 a = "é\u009b2J\u202e"`]
 }
+
+test "every character in a label or a path is listed safely, and reads back" {
+  var every_char = ""
+  for code in 0..=0x10ffff {
+    if Char.of(u32(code)) is some(c) { every_char.push_char(c) }
+  }
+
+  var whole = table_of([])
+  whole.put(0, unqualified, if each(false, true) { :icon(every_char) } else { :label(every_char) })
+  dumped = source_text(whole)
+  expect source.parse(dumped) == whole
+  for text in [dumped, resolved_text(whole, Device { language: french, density: 160 })] {
+    expect text.chars.all(c => c == '\n' or not c.is_unsafe_to_print())
+  }
+}
