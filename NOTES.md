@@ -45,4 +45,5 @@
   checked by `resolve`, against its base.
 - A name begins with a letter, and has only ASCII letters, digits, `_`, `.` and `/`. It doesn't limit
   the kind of value that the resource has.
+- `dump` and `resolve` print a string's control characters and direction marks as escapes.
 - The report's percentages are rounded up, and its sizes are those of the uncompressed files.

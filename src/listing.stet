@@ -50,10 +50,24 @@ pub fn name_of(resources: Table, id: Id) -> Text {
 
 fn value_text(resources: Table, value: Value) -> Text {
   match value {
-    :label(text) => json.quote(text)
+    :label(text) => quote(text)
     :color(color) if color & 0xff == 0xff => "#{(color >> 8).hex(6)}"
     :color(color) => "#{color.hex(8)}"
-    :icon(path) => "icon {json.quote(path)}"
+    :icon(path) => "icon {quote(path)}"
     :reference(id) => "@{name_of(resources, id)}"
   }
+}
+
+// A JSON string that also escapes what JSON allows, but a terminal would act on.
+fn quote(text: Str) -> Text {
+  var quoted = ""
+  for c in json.quote(text).chars {
+    if c.is_unsafe_to_print() {
+      for unit in "{c}".to_utf16() { quoted.add("\\u{unit.hex(4)}") }
+    } else {
+      quoted.push_char(c)
+    }
+  }
+
+  quoted
 }
