@@ -1,3 +1,4 @@
+import tasks
 import ./qualifiers { parse_device }
 import ./source
 
@@ -20,4 +21,16 @@ test "a percentage is only rounded up if it isn't whole, and may pass 100" {
   expect cost_of(bundle, device, bytes * 4 + 1).percent == 25
   expect cost_of(bundle, device, 1 << 40).percent == 1
   expect cost_of(bundle, device, 1).percent == bytes * 100
+}
+
+test "the warnings don't need a copy of a long label for each reference to it" {
+  var text = "0x0 terms\ndefault = \"{"x".repeat(100_000)}\"\n"
+  for id in 1..2000 { text.add("0x{id} r{id}\ndefault = @terms\n") }
+  whole = source.parse(text)
+  devices = [parse_device("fr-mdpi")]
+
+  // The copies would take 200 MB.
+  expect tasks
+    .isolated(limits: tasks.Limits { memory: 16 << 20 }, () => warnings(whole, devices))
+    .is_empty()
 }
