@@ -1,5 +1,6 @@
 import tasks
 import ./qualifiers { parse_device }
+import ./shipment { ship }
 import ./source
 
 test "missing values and cycles get one warning for each kind of device" {
@@ -33,4 +34,33 @@ test "the warnings don't need a copy of a long label for each reference to it" {
   expect tasks
     .isolated(limits: tasks.Limits { memory: 16 << 20 }, () => warnings(whole, devices))
     .is_empty()
+}
+
+// Which of the resources before it each one refers to.
+type Shape = the_first | the_last | halfway
+
+test "splitting takes no more memory for a long value that's reached many times" {
+  shape = each(Shape.all)
+  var text = "0x0 r0\n{each("default", "fr")} = {each("", "icon ")}\"{"x".repeat(100_000)}\"\n"
+  for id in 1..500 {
+    target = match shape {
+      :the_first => 0
+      :the_last => id - 1
+      :halfway => id / 2
+    }
+
+    text.add("0x{id} r{id}\ndefault = @r{target}\n")
+  }
+
+  whole = source.parse(text)
+  devices = List.filled_by(100, at => parse_device("fr-{at + 1}dpi"))
+  listed = devices.map(device => Listed { name: device_text(device), device })
+
+  // A copy for each device would take 10 MB, and one for each reference 50 MB.
+  printed = tasks.isolated(limits: tasks.Limits { memory: 3 << 20 }, () => {
+    summary(whole, text.size, listed, ship(whole, listed, 1).bundle)
+      + warnings(whole, devices).join("\n")
+  })
+
+  expect printed.ends_with("No variant was dropped.\n")
 }
