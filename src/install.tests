@@ -13,7 +13,7 @@ test "a reference can cross from a language's piece to a screen's" {
   whole.put(2, Config { density: 320 }, :icon("carte.png"))
   device = Device { language: french, density: 300 }
   installed = installed_on(split(whole, [device]), device)
-  expect resolve(installed, device)[0] == :found(:icon("carte.png"))
+  expect resolve(installed, device)[0] == :found(Frozen.of(:icon("carte.png")))
 }
 
 test "each device gets from its pieces what the model gets from the whole table" (

@@ -31,7 +31,7 @@ pub fn resolved_text(resources: Table, device: Device) -> Text {
   var text = ""
   for id in resources.names.keys().sorted() {
     shown = match outcomes[id] {
-      :found(value) => value_text(resources, value)
+      :found(found) => value_text(resources, found.value)
       :missing(lacking) => "<no variant of {name_of(resources, lacking)} fits>"
       :circular => "<circular reference>"
     }

@@ -31,7 +31,7 @@ pub fn outcome(whole: Table, device: Device, start: Id) -> Outcome {
   for _ in 0..=whole.names.size {
     config = chosen_config(whole, device, id) else return :missing(id)
     value = whole.sections[config][id]
-    :reference(target) = value else return :found(value)
+    :reference(target) = value else return :found(Frozen.of(value))
     id = target
   }
 

@@ -5,7 +5,7 @@ import ./resources { Id, Table, Value, Variant }
 part proofs/resolve
 
 pub type Outcome =
-  | found(Value)
+  | found(Frozen<Value>)  // Shared by all the resources whose references lead to it.
   | missing(Id)  // The device accepts no variant of this resource, which may be one referred to.
   | circular
 
@@ -14,7 +14,7 @@ pub spec fn followed(picks: Map<Id, Variant>, id: Id, steps: Int) -> Outcome {
   decreases max(steps, 0)
 
   pick = picks.get(id) else return :missing(id)
-  :reference(target) = pick.value else return :found(pick.value)
+  :reference(target) = pick.value else return :found(Frozen.of(pick.value))
   if steps <= 0 { :circular } else { followed(picks, target, steps - 1) }
 }
 
@@ -82,7 +82,7 @@ fn follow(picks: Map<Id, Variant>, start: Id, edit outcomes: Map<Id, Outcome>) {
     }
 
     :reference(target) = pick.value else {
-      end = :found(pick.value)
+      end = :found(Frozen.of(pick.value))
       break
     }
 

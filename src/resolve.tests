@@ -9,7 +9,7 @@ test "a reference is followed on the same device" {
   var whole = table_of([])
   whole.put(0, unqualified, :reference(1))
   whole.put(1, Config { language: french }, :label("Solde"))
-  expect resolve(whole, in_french)[0] == :found(:label("Solde"))
+  expect resolve(whole, in_french)[0] == :found(Frozen.of(:label("Solde")))
   expect resolve(whole, in_english)[0] == :missing(1)
 }
 
@@ -19,7 +19,7 @@ test "a cycle only affects the devices that pick all of it" {
   whole.put(1, unqualified, :reference(2))
   whole.put(2, unqualified, :color(7))
   whole.put(2, Config { language: french }, :reference(1))
-  expect resolve(whole, in_english)[0] == :found(:color(7))
+  expect resolve(whole, in_english)[0] == :found(Frozen.of(:color(7)))
   expect resolve(whole, in_french)[0] == :circular
 }
 
