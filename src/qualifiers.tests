@@ -7,6 +7,11 @@ test "every kind of qualifier is read" {
   expect config_text(parse_config("fil-001-320dpi")) == "fil-001-xhdpi"
 }
 
+test "each named density has the dots per inch that README.md gives" {
+  names = ["ldpi", "mdpi", "hdpi", "xhdpi", "xxhdpi", "xxxhdpi"]
+  expect names.filter_map(name => parse_config(name).density) == [120, 160, 240, 320, 480, 640]
+}
+
 test "a config reads back from its text" (config: Config) {
   expect parse_config(config_text(config)) == config
 }

@@ -1,3 +1,4 @@
+import codec
 import ./listing { source_text }
 import ./qualifiers { parse_config }
 import ./samples { SampleVariant, table_of }
@@ -16,6 +17,26 @@ fn sample_file() -> List<u8> {
 test "a file reads back" (tag: PieceTag?, variants: List<SampleVariant>) {
   resources = table_of(variants)
   expect decode(encode(tag, resources)) == TableFile { tag, resources }
+}
+
+// `compile` wrote this. A round trip wouldn't notice a change to both the writer and the reader.
+const saved_table = """
+  525442317d62017d829e1964bc836a9763c556de640141611b0200017f41626245416c6cc3b445612e706e6766842277
+  9481fcfa67fde0e0e0e06401c16ae1001b0200017fc1265f1be6623d0a8422779481fcfa67fd18f083c720257fc09018
+  6c18691866c06466c14bba19a3016201c1b0f3018422779481fcfa67fde0e0e0c240b018431841621b0200017fc11ba9
+  01e0
+  """
+
+test "a table that's already been saved still loads" {
+  file = codec.from_hex(saved_table.replace("\n", "")) else panic("it isn't hexadecimal")
+  expect source_text(load(file).resources).lines() == [
+    "0x00000001 a",
+    `  default = "Allô"`,
+    `  fil-419-large-hdpi = icon "a.png"`,
+    "0x7f010002 b",
+    "  default = #0a3d62e6",
+    "  CA = @a",
+  ]
 }
 
 test "a file that's cut short anywhere, or has any bit flipped, is refused" {
