@@ -57,7 +57,7 @@ table Ending          | text: Str {
 
 type Content = item | comment | blank
 
-// Most lines end with LF, or nearly every file would be refused.
+// An ending of none is LF too, which makes LF likelier, so that fewer files are refused.
 data ShownLine { content: Content, ending: Ending? }
 
 // Checks a reader on a file whose items are named n0, n1 and so on, by their position.
