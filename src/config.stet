@@ -11,6 +11,9 @@ pub data Language { first: Lower, second: Lower, third: Lower? = none }
 pub type Region = country(Upper, Upper) | area(AreaCode)
 pub type AreaCode = u16 where it <= 999
 
+// The only area that also stands for the countries in it.
+const latin_america = Region.area(419)
+
 // From the smallest to the largest.
 pub type ScreenSize = small | normal | large | xlarge
 
@@ -40,8 +43,41 @@ pub fn Device.accepts(self, config: Config) -> Bool {
   claim result == fits(config, self)
 
   (config.language is none or config.language == @language)
-    and (config.region is none or config.region == @region)
+    and (if config.region is some(region) { @is_in(region) } else { true })
     and (if config.size is some(needed) { Int(needed) <= Int(@size) } else { true })
+}
+
+fn Device.is_in(self, region: Region) -> Bool {
+  own = @region else return false
+  own == region
+    or (region == latin_america
+      and own is :country(first, second)
+      and is_latin_american(first, second))
+}
+
+// By the two letters of a country's code.
+fn is_latin_american(first: Upper, second: Upper) -> Bool {
+  match first {
+    'A' => second is 'G' | 'I' | 'R' | 'W'
+    'B' => second is 'B' | 'L' | 'O' | 'Q' | 'R' | 'S' | 'V' | 'Z'
+    'C' => second is 'L' | 'O' | 'R' | 'U' | 'W'
+    'D' => second is 'M' | 'O'
+    'E' => second is 'C'
+    'F' => second is 'K'
+    'G' => second is 'D' | 'F' | 'P' | 'S' | 'T' | 'Y'
+    'H' => second is 'N' | 'T'
+    'J' => second is 'M'
+    'K' => second is 'N' | 'Y'
+    'L' => second is 'C'
+    'M' => second is 'F' | 'Q' | 'S' | 'X'
+    'N' => second is 'I'
+    'P' => second is 'A' | 'E' | 'R' | 'Y'
+    'S' => second is 'R' | 'V' | 'X'
+    'T' => second is 'C' | 'T'
+    'U' => second is 'Y'
+    'V' => second is 'C' | 'E' | 'G' | 'I'
+    else => false
+  }
 }
 
 // Of two configs that the device accepts, whether it would rather have `a` than `b`. The first
@@ -50,7 +86,7 @@ pub fn Device.prefers(self, a: Config, b: Config) -> Bool {
   claim if fits(a, self) and fits(b, self) { result == comes_before(a, b, self) }
 
   if a.language != b.language { return b.language is none }
-  if a.region != b.region { return b.region is none }
+  if a.region != b.region { return a.region == @region or b.region is none }
   if a.size != b.size { return size_score(a.size) > size_score(b.size) }
   density_cost(@density, a.density) < density_cost(@density, b.density)
 }

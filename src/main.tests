@@ -316,3 +316,102 @@ test "resolve refuses a piece that uses a number which its base doesn't name" wi
       == refusal(1, "these pieces don't fit their base: 0x00000009 is used, but has no name")
   })
 }
+
+const regional = """
+  0x1 label/computer
+    default = "Computer"
+    es = "Ordenador"
+    es-419 = "Computadora"
+  0x2 label/atm
+    default = "ATM"
+    es = "Cajero"
+    es-419-large = "Cajero automático"
+    es-MX = "Cajero MX"
+  0x3 label/fee
+    default = "Fee"
+    es = "Comisión"
+    419 = "Charge"
+  0x4 color/brand
+    default = #0a3d62
+    419 = #008000
+    large = #ffffff
+    001 = #111111
+  0x5 label/terms
+    es = "Condiciones"
+  0x6 label/footer
+    default = @label/terms
+  """
+
+const spanish_devices = """
+  Mexico phone = es-MX-xhdpi
+  Lima tablet = es-PE-large-xhdpi
+  Madrid phone = es-ES-xhdpi
+  """
+
+// Runs a test's commands on a machine that also has `regional`, compiled as t.rtb.
+fn with_regional_table(scene: fn()) {
+  with_tool(() => {
+    write_file("t.txt", regional)
+    write_file("spanish.txt", spanish_devices)
+    expect run_command("compile t.txt -o t.rtb") == CommandResult {}
+    scene()
+  })
+}
+
+fn printed(lines: [Str]) -> CommandResult { CommandResult { stdout: "{lines.join("\n")}\n" } }
+
+test "a phone in Mexico gets Latin America's variants, and one in the US doesn't" with scenarios {
+  with_regional_table(() => {
+    expect run_command("resolve -d es-MX-large-xhdpi t.rtb") == printed([
+      `0x00000001 label/computer = "Computadora"`,
+      `0x00000002 label/atm = "Cajero MX"`,
+      `0x00000003 label/fee = "Comisión"`,
+      `0x00000004 color/brand = #008000`,
+      `0x00000005 label/terms = "Condiciones"`,
+      `0x00000006 label/footer = "Condiciones"`,
+    ])
+    expect run_command("resolve -d es-US-large-xhdpi t.rtb") == printed([
+      `0x00000001 label/computer = "Ordenador"`,
+      `0x00000002 label/atm = "Cajero"`,
+      `0x00000003 label/fee = "Comisión"`,
+      `0x00000004 color/brand = #ffffff`,
+      `0x00000005 label/terms = "Condiciones"`,
+      `0x00000006 label/footer = "Condiciones"`,
+    ])
+  })
+}
+
+const spanish_report = """
+  The whole table has 6 resources and 16 variants in 485 bytes.
+
+  PIECE         VARIANTS  BYTES
+  base.rtb             6    215
+  es-large.rtb         1    119
+  es.rtb               6    238
+
+  DEVICE        BYTES  OF WHOLE  DOWNLOADS
+  Mexico phone    453       94%  base.rtb es.rtb
+  Lima tablet     572      118%  base.rtb es-large.rtb es.rtb
+  Madrid phone    453       94%  base.rtb es.rtb
+
+  DROPPED  VARIANTS
+  001             1
+  419             1
+  large           1
+  """
+
+test "split keeps the variants for 419 that a listed country selects" with scenarios {
+  with_regional_table(() => {
+    expect run_command("split t.rtb spanish.txt -o a")
+      == CommandResult { stdout: "{spanish_report}\n" }
+    expect run_command("resolve -d es-PE-large-xhdpi a/base.rtb a/es.rtb a/es-large.rtb")
+      == printed([
+        `0x00000001 label/computer = "Computadora"`,
+        `0x00000002 label/atm = "Cajero automático"`,
+        `0x00000003 label/fee = "Comisión"`,
+        `0x00000004 color/brand = #008000`,
+        `0x00000005 label/terms = "Condiciones"`,
+        `0x00000006 label/footer = "Condiciones"`,
+      ])
+  })
+}

@@ -1,6 +1,6 @@
 // A table of resources, and the variant of each that a device picks.
 import ./config { Config, Density, Device }
-import ./preferences { comes_before, fits }
+import ./preferences { comes_before, fits, is_in_419 }
 
 // A resource's number, which an app's code has compiled in.
 pub type Id = u32
@@ -86,10 +86,23 @@ pub fn Table.picks(self, device: Device) -> Map<Id, Variant> {
     }
   }
 
-  // Nobody is given another language, or another region's version.
+  // Nobody is given another language, or the version for a region that they aren't in.
   claim every _, pick in result {
     (if pick.config.language is some(language) { language == device.language })
-      and (if pick.config.region is some(region) { device.region == region })
+      and (if pick.config.region is some(region) {
+        device.region == region or (region == :area(419) and is_in_419(device.region))
+      })
+  }
+
+  // A phone in Latin America never falls back on its language's general wording, such as Spain's,
+  // if there's one for 419.
+  claim every id: Id {
+    if is_in_419(device.region)
+        and @value(id, Config { language: device.language, region: :area(419) }) is not none {
+      result.get(id) is some(pick)
+        and pick.config.language == device.language
+        and pick.config.region is not none
+    }
   }
 
   // A translation that fits the device is never passed over for an untranslated variant.

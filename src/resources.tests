@@ -1,5 +1,6 @@
-import ./config { unqualified }
+import ./config { AreaCode, Region, Upper, unqualified }
 import ./model
+import ./qualifiers { parse_config }
 import ./samples { SampleDevice, SampleVariant, english, french, table_of }
 
 test "each resource falls back on its own" {
@@ -56,4 +57,17 @@ test "each screen chooses as in the model among neighboring and extreme densitie
     language: french,
     density: screen,
   })
+}
+
+test "a device in each region that there can be chooses among regions as in the model" {
+  var regions = List<Region>()
+  for code in 0..=999 { regions.push(:area(AreaCode(code))) }
+  for first in u8('A')..='Z' {
+    for second in u8('A')..='Z' { regions.push(:country(Upper(first), Upper(second))) }
+  }
+
+  configs = ["fr", "fr-419", "fr-MX", "419", "001"].map(text => parse_config(text))
+  for region in regions {
+    expect_picks_of_model(configs, Device { language: french, region, density: 160 })
+  }
 }

@@ -14,6 +14,7 @@ pub table FewLanguages | language: Language {
 
 pub table FewRegions | region: Region {
   ca                 | canada
+  mx                 | :country('M', 'X')
   latin_america      | :area(419)
 }
 
