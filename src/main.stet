@@ -11,6 +11,7 @@ import ./lines { LineError }
 import ./listing
 import ./qualifiers { parse_device }
 import ./report
+import ./resolve { has_every_value }
 import ./resources { Table }
 import ./shipment { Shipment, ship }
 import ./soundness { Flaw, check_sound, is_sound }
@@ -37,7 +38,8 @@ data CompileOptions {
 }
 
 data SplitOptions {
-  out: cli.File?,  // a new folder for the pieces. Without it, nothing is written
+  out: cli.File?,       // a new folder for the pieces. Without it, nothing is written
+  allow_missing: Bool,  // only warn if a listed device has no value for some resource
 }
 
 data ResolveOptions {
@@ -72,7 +74,7 @@ fn main() -> u8 {
 fn run(command: Command) {
   match command {
     :compile(file, options) => compile(file, options.out)
-    :split(whole, list, options) => split_table(whole, list, options.out)
+    :split(whole, list, options) => split_table(whole, list, options)
     :resolve(files, options) => resolve_files(files, options.device)
     :dump(file) => print(listing.source_text(read_table(file).resources))
   }
@@ -90,7 +92,20 @@ fn compile(file: cli.File, out: cli.File) {
   io.save(out.path(), table_file.encode(none, whole)) catch e { fail cant_write("{e}") }
 }
 
-fn split_table(whole_file: cli.File, list_file: cli.File, out: cli.File?) {
+fn split_table(whole_file: cli.File, list_file: cli.File, options: SplitOptions) {
+  // Unless it's allowed, nothing is shipped that leaves a listed device without a value.
+  claim before ship(whole, listed, _) {
+    options.allow_missing or every entry in listed { has_every_value(whole, entry.device) }
+  }
+
+  claim before save_shipment(_, saved) {
+    any ship(_, _, _) returned shipped { identical(saved, shipped) }
+  }
+
+  claim before print(_) { ship returned _ }
+  claim if succeeds { ship returned _ }
+  claim never uses files except [files.read, save_shipment]
+
   contents = read_bytes(whole_file)
   TableFile { tag, resources: whole } = load_table(whole_file, contents)
   if tag is not none {
@@ -100,10 +115,16 @@ fn split_table(whole_file: cli.File, list_file: cli.File, out: cli.File?) {
   listed = read_devices(list_file)
   targets = listed.map(entry => entry.device)
 
+  missing = report.missing_values(whole, targets)
+  if not missing.is_empty() and not options.allow_missing {
+    for line in missing { io.print_error("ressplit: {line}") }
+    fail Failure { trouble: :invalid_input, message: "--allow-missing splits anyway" }
+  }
+
   shipment = ship(whole, listed, split_id_of(contents, targets))
-  if out is some(folder) { save_shipment(folder, shipment) }
+  if options.out is some(folder) { save_shipment(folder, shipment) }
   print(report.summary(whole, contents.size, listed, shipment.bundle))
-  for warning in report.warnings(whole, targets) { io.print_error("ressplit: warning: {warning}") }
+  for warning in missing { io.print_error("ressplit: warning: {warning}") }
 }
 
 fn resolve_files(files: Files, qualifiers: Str) {

@@ -3,7 +3,8 @@ import csv
 import ./config { unqualified }
 import ./qualifiers { device_text, parse_config }
 import ./report_model { Expected }
-import ./samples { SampleDevice, SampleVariant, table_of }
+import ./resources { Id }
+import ./samples { FewValues, SampleDevice, SampleVariant, table_of }
 import server/scenarios {
   CommandResult, check_all_or_nothing, check_concurrent, read_file, read_file_bytes, run_command,
   write_file,
@@ -121,6 +122,7 @@ test "split reports each device's downloads, with or without saving them" with s
     expected = CommandResult { stdout: "{example_report}\n" }
     expect run_command("split bank.rtb devices.txt") == expected
     expect run_command("split bank.rtb devices.txt -o out") == expected
+    expect run_command("split bank.rtb devices.txt --allow-missing") == expected
     expect read_file_bytes("out/fr.rtb")?.size == 250
   })
 }
@@ -139,18 +141,49 @@ test "the report, the warnings and downloads.csv agree with the model and the sa
   var whole = table_of(variants)
   whole.put(0, parse_config("fr"), :label("x".repeat(label_size)))
   expected = Expected { whole, devices: samples.map(sample => sample.device()) }
-  var list = ""
-  for at, device in expected.devices { list.add("d{at} = {device_text(device)}\n") }
   with_tool(() => {
     write_file("t.rtb", table_file.encode(none, whole))
-    write_file("d.txt", list)
-    ran = run_command("split t.rtb d.txt -o out")
+    write_file("d.txt", expected.device_list())
+    ran = run_command("split t.rtb d.txt -o out --allow-missing")
     expect ran.exit_code == 0
     sizes = Map.of(expected.pieces(), name => (name, size_of("out/{name}")))
     expect ran.stdout.lines().map(line => line.words().list().join(" "))
       == expected.report(size_of("t.rtb"), sizes)
     expect ran.stderr == expected.warnings()
     expect read_file("out/downloads.csv") == expected.download_list(sizes)
+  })
+}
+
+const how_to_split_anyway = "ressplit: --allow-missing splits anyway\n"
+
+test "split fails just when the model leaves a listed device without a value" (
+  defaults: [FewValues?; 4],
+  variants: List<SampleVariant>,
+  samples: DeviceList,
+) with scenarios {
+  // Without the defaults, few tables would have every value.
+  var whole = table_of(variants)
+  for id, default in defaults {
+    if default is some(content) { whole.put(Id(id), unqualified, content.value()) }
+  }
+
+  expected = Expected { whole, devices: samples.map(sample => sample.device()) }
+  with_tool(() => {
+    write_file("t.rtb", table_file.encode(none, whole))
+    write_file("d.txt", expected.device_list())
+    allowed = run_command("split t.rtb d.txt -o allowed --allow-missing")
+    expect allowed.exit_code == 0 and allowed.stderr == expected.warnings()
+    ran = run_command("split t.rtb d.txt -o out")
+    missing = expected.missing_values("ressplit: ")
+    if missing.is_empty() {
+      expect ran == allowed
+      for name in expected.pieces() + [list_name] {
+        expect read_file_bytes("out/{name}") == read_file_bytes("allowed/{name}")
+      }
+    } else {
+      expect ran == CommandResult { exit_code: 1, stderr: missing + how_to_split_anyway }
+      expect read_file_bytes("out/base.rtb") is none and read_file("out/downloads.csv") is none
+    }
   })
 }
 
@@ -188,11 +221,11 @@ test "split leaves a folder that's in use alone" with scenarios {
   })
 }
 
-test "split warns of a resource that a device can't resolve" with scenarios {
+test "split --allow-missing warns of a resource that a device can't resolve" with scenarios {
   with_tool(() => {
     write_file("gap.txt", "0x1 a\nfr = #000000\nen = #ffffff")
     _ = run_command("compile gap.txt -o gap.rtb")
-    ran = run_command("split gap.rtb devices.txt")
+    ran = run_command("split gap.rtb devices.txt --allow-missing")
     expect ran.exit_code == 0
     expect ran.stderr
       == "ressplit: warning: the whole table gives de-DE-normal-hdpi no value for 1 resource, starting with a\n"
@@ -239,7 +272,7 @@ test "the files that downloads.csv lists resolve as the whole table does" (
     write_file("t.txt", listing.source_text(table_of(variants)))
     write_file("d.txt", "d0 = {qualifiers[0]}\nd1 = {qualifiers[1]}\nd2 = {qualifiers[2]}")
     expect run_command("compile t.txt -o t.rtb").exit_code == 0
-    expect run_command("split t.rtb d.txt -o out").exit_code == 0
+    expect run_command("split t.rtb d.txt -o out --allow-missing").exit_code == 0
     rows = csv.rows(read_file("out/downloads.csv") else panic("there's no list"), ',')
     for at, device in qualifiers {
       files = rows.filter(row => row[0] == "d{at}").map(row => "out/{row[2]}").join(" ")
@@ -348,11 +381,18 @@ const spanish_devices = """
   Madrid phone = es-ES-xhdpi
   """
 
+const mixed_devices = """
+  London phone = en-GB-xhdpi
+  Kingston phone = en-JM-xhdpi
+  Madrid phone = es-ES-xhdpi
+  """
+
 // Runs a test's commands on a machine that also has `regional`, compiled as t.rtb.
 fn with_regional_table(scene: fn()) {
   with_tool(() => {
     write_file("t.txt", regional)
     write_file("spanish.txt", spanish_devices)
+    write_file("mixed.txt", mixed_devices)
     expect run_command("compile t.txt -o t.rtb") == CommandResult {}
     scene()
   })
@@ -413,5 +453,61 @@ test "split keeps the variants for 419 that a listed country selects" with scena
         `0x00000005 label/terms = "Condiciones"`,
         `0x00000006 label/footer = "Condiciones"`,
       ])
+  })
+}
+
+const lacks_terms = "no value for 2 resources, starting with label/terms"
+
+test "split names each kind of device that lacks a value, and saves nothing" with scenarios {
+  out = each("", " -o new", " -o used")
+  with_regional_table(() => {
+    write_file("used/base.rtb", "old")
+    expect run_command("split t.rtb mixed.txt{out}") == CommandResult {
+      exit_code: 1,
+      stderr: "ressplit: the whole table gives en-GB-normal-xhdpi {lacks_terms}\n"
+        + "ressplit: the whole table gives en-JM-normal-xhdpi {lacks_terms}\n"
+        + how_to_split_anyway,
+    }
+
+    expect read_file_bytes("new/base.rtb") is none and read_file("used/base.rtb") == "old"
+  })
+}
+
+const mixed_report = """
+  The whole table has 6 resources and 16 variants in 485 bytes.
+
+  PIECE     VARIANTS  BYTES
+  base.rtb         7    227
+  es.rtb           4    145
+
+  DEVICE          BYTES  OF WHOLE  DOWNLOADS
+  London phone      227       47%  base.rtb
+  Kingston phone    227       47%  base.rtb
+  Madrid phone      372       77%  base.rtb es.rtb
+
+  DROPPED       VARIANTS
+  001                  1
+  es-419               1
+  es-419-large         1
+  es-MX                1
+  large                1
+  """
+
+test "split --allow-missing ships the gaps, and resolve gives their reasons" with scenarios {
+  with_regional_table(() => {
+    expect run_command("split t.rtb mixed.txt -o b --allow-missing") == CommandResult {
+      stdout: "{mixed_report}\n",
+      stderr: "ressplit: warning: the whole table gives en-GB-normal-xhdpi {lacks_terms}\n"
+        + "ressplit: warning: the whole table gives en-JM-normal-xhdpi {lacks_terms}\n",
+    }
+
+    expect run_command("resolve -d en-JM-xhdpi b/base.rtb") == printed([
+      `0x00000001 label/computer = "Computer"`,
+      `0x00000002 label/atm = "ATM"`,
+      `0x00000003 label/fee = "Charge"`,
+      `0x00000004 color/brand = #008000`,
+      `0x00000005 label/terms = <no variant of label/terms fits>`,
+      `0x00000006 label/footer = <no variant of label/terms fits>`,
+    ])
   })
 }

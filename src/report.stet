@@ -5,8 +5,8 @@ import ./config { Config, Device, unqualified }
 import ./devices { Listed }
 import ./listing { name_of }
 import ./qualifiers { config_text, device_text }
-import ./resolve { resolve }
-import ./resources { Table }
+import ./resolve { Outcome, has_every_value, resolve }
+import ./resources { Id, Table }
 import ./split { Split, split }
 
 pub fn summary(whole: Table, whole_bytes: Size, listed: [Listed], bundle: Bundle) -> Text {
@@ -103,15 +103,22 @@ fn dropped_table(whole: Table, divided: Split) -> Text {
   unicode.format_table(rows, [:left, :right])
 }
 
-// A warning for each kind of device that even the whole table leaves without some value.
-pub fn warnings(whole: Table, devices: [Device]) -> List<Text> {
+// A line for each kind of device that even the whole table leaves without some value.
+pub fn missing_values(whole: Table, devices: [Device]) -> List<Text> {
+  claim result.is_empty() == every device in devices { has_every_value(whole, device) }
   claim terminates
 
   Set.of(devices).filter_map(device => {
-    unresolved = resolve(whole, device)
-      .filter_map((id, outcome) => if outcome is :found(_) { none } else { some(id) })
-    first = name_of(whole, try unresolved.min())
-    count = unresolved.size.with_noun("resource", "resources")
-    "the whole table gives {device_text(device)} no value for {count}, starting with {first}"
+    gap = try gap_text(whole, resolve(whole, device))
+    "the whole table gives {device_text(device)} {gap}"
   })
+}
+
+// Counts the resources that have no value, and names the one with the lowest number.
+fn gap_text(whole: Table, outcomes: Map<Id, Outcome>) -> Text? {
+  claim (result is none) == every id, _ in whole.names { outcomes.get(id) is some(:found(_)) }
+
+  unresolved = whole.names.keys().filter(id => outcomes[id] is not :found(_))
+  first = name_of(whole, try unresolved.min())
+  "no value for {unresolved.size.with_noun("resource", "resources")}, starting with {first}"
 }

@@ -3,9 +3,9 @@ import ./qualifiers { parse_device }
 import ./shipment { ship }
 import ./source
 
-test "missing values and cycles get one warning for each kind of device" {
+test "missing values and cycles get one line for each kind of device" {
   whole = source.parse("0x2 b\nfr = #000000\n0x1 a\ndefault = @a\nfr = @b")
-  expect warnings(whole, ["de-mdpi", "fr-mdpi", "de-160dpi"].map(text => parse_device(text)))
+  expect missing_values(whole, ["de-mdpi", "fr-mdpi", "de-160dpi"].map(text => parse_device(text)))
     == ["the whole table gives de-normal-mdpi no value for 2 resources, starting with a"]
 }
 
@@ -32,7 +32,7 @@ test "the warnings don't need a copy of a long label for each reference to it" {
 
   // The copies would take 200 MB.
   expect tasks
-    .isolated(limits: tasks.Limits { memory: 16 << 20 }, () => warnings(whole, devices))
+    .isolated(limits: tasks.Limits { memory: 16 << 20 }, () => missing_values(whole, devices))
     .is_empty()
 }
 
@@ -59,7 +59,7 @@ test "splitting takes no more memory for a long value that's reached many times"
   // A copy for each device would take 10 MB, and one for each reference 50 MB.
   printed = tasks.isolated(limits: tasks.Limits { memory: 3 << 20 }, () => {
     summary(whole, text.size, listed, ship(whole, listed, 1).bundle)
-      + warnings(whole, devices).join("\n")
+      + missing_values(whole, devices).join("\n")
   })
 
   expect printed.ends_with("No variant was dropped.\n")

@@ -7,6 +7,12 @@ import ./resources { Table }
 // A device is named for its position, as in d0.
 pub data Expected { whole: Table, devices: List<Device> }
 
+pub fn Expected.device_list(self) -> Text {
+  var text = ""
+  for at, device in @devices { text.add("d{at} = {device_text(device)}\n") }
+  text
+}
+
 fn piece_of(config: Config) -> Text {
   key = Config { language: config.language, size: config.size, density: config.density }
   if key == unqualified { "base.rtb" } else { "{config_text(key)}.rtb" }
@@ -88,14 +94,15 @@ pub fn Expected.download_list(self, sizes: Map<Text, Int>) -> Text {
   text
 }
 
-pub fn Expected.warnings(self) -> Text {
+// A line for each kind of device that lacks a value.
+pub fn Expected.missing_values(self, prefix: Str) -> Text {
   var text = ""
   for at, device in @devices {
     if @devices[..at].has(device) { continue }
     lacking =
       @whole.names.keys().sorted().filter(id => model.outcome(@whole, device, id) is not :found(_))
     first = lacking.first() else continue
-    text.add("ressplit: warning: the whole table gives {device_text(device)} no value for ")
+    text.add("{prefix}the whole table gives {device_text(device)} no value for ")
     text.add(
       "{lacking.size.with_noun("resource", "resources")}, starting with {@whole.names[first]}\n"
     )
@@ -103,3 +110,5 @@ pub fn Expected.warnings(self) -> Text {
 
   text
 }
+
+pub fn Expected.warnings(self) -> Text { @missing_values("ressplit: warning: ") }

@@ -51,6 +51,11 @@ pub fn resolve(resources: Table, device: Device) -> Map<Id, Outcome> {
   outcomes
 }
 
+// Each resource ends at a value on the device, and not at a missing variant or in a cycle.
+pub spec fn has_every_value(resources: Table, device: Device) -> Bool {
+  every id, _ in resources.names { resolve(resources, device).get(id) is some(:found(_)) }
+}
+
 // Records the outcome of `start` and of each resource on the way, so no chain is walked twice.
 fn follow(picks: Map<Id, Variant>, start: Id, edit outcomes: Map<Id, Outcome>) {
   proved require every id, outcome in outcomes { leads_to(picks, id, outcome) }

@@ -75,8 +75,8 @@ pub fn SampleVariant.config(self) -> Config {
   }
 }
 
-pub fn SampleVariant.value(self) -> Value {
-  match @content {
+pub fn FewValues.value(self) -> Value {
+  match self {
     :label(which) => :label("{which}")
     :color(color) => :color(color)
     :icon(which) => :icon("{which}")
@@ -87,6 +87,9 @@ pub fn SampleVariant.value(self) -> Value {
 pub fn table_of(variants: [SampleVariant]) -> Table {
   var whole = Table {}
   for id in 0..4 { whole.names[Id(id)] = "r{id}" }
-  for variant in variants { whole.put(variant.id, variant.config(), variant.value()) }
+  for variant in variants {
+    whole.put(variant.id, variant.config(), variant.content.value())
+  }
+
   whole
 }

@@ -4,7 +4,7 @@ import ./config { Config, Device }
 import ./devices { Listed }
 import ./download_list { Download, downloads, files_of }
 import ./install { install, download_is_sound, is_download, pieces_resolve_like_the_whole }
-import ./resolve { resolve }
+import ./resolve { has_every_value, resolve }
 import ./resources { Id, Table }
 import ./soundness { is_sound, part_with_all_names_is_sound }
 import ./split { Split, base, home_of, split }
@@ -81,6 +81,22 @@ pub proof fn listed_files_resolve_like_the_whole(
       id,
     )
   }
+}
+
+// If the whole table has every value for a listed device, so do the files that its rows name.
+pub proof fn listed_files_have_every_value(
+  whole: Table,
+  listed: [Listed],
+  split_id: u64,
+  entry: Listed,
+  loaded: [TableFile],
+) {
+  require is_sound(whole), listed.all_distinct(each_one => each_one.name), listed.has(entry)
+  require ship(whole, listed, split_id).is_loaded_by(entry.name, loaded)
+  require has_every_value(whole, entry.device)
+  claim has_every_value(install(loaded.map(file => file.resources)), entry.device)
+
+  listed_files_resolve_like_the_whole(whole, listed, split_id, entry, loaded)
 }
 
 // `loaded` has what was read from each file in this device's rows, and nothing else.

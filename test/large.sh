@@ -54,3 +54,9 @@ awk 'BEGIN {
 "$PROGRAM" compile chain.txt -o chain.rtb
 [ "$("$PROGRAM" resolve -d en-mdpi chain.rtb | grep -c '"end"')" = 200000 ]
 [ "$("$PROGRAM" resolve -d fr-mdpi chain.rtb | grep -c circular)" = 200000 ]
+
+printf 'London = en-mdpi\nParis = fr-mdpi\n' > two.txt
+code=0
+"$PROGRAM" split chain.rtb two.txt > report 2> errors || code=$?
+[ "$code" = 1 ]
+grep -q '^ressplit: the whole table gives fr-normal-mdpi no value for 200,000 resources, starting with r1$' errors

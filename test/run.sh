@@ -31,6 +31,19 @@ expect_text out 'hello = "Bonjour"'
 expect_exit 1 "$PROGRAM" resolve -d fr-FR-xhdpi pieces/fr.rtb
 expect_exit 3 "$PROGRAM" split table.rtb devices.txt -o pieces
 
+# A split that would leave Paris without a value makes nothing, not even an empty folder.
+printf '0x1 hello\n  en = "Hello"\n' > gap.txt
+expect_exit 0 "$PROGRAM" compile gap.txt -o gap.rtb
+before=$(ls -AR)
+expect_exit 1 "$PROGRAM" split gap.rtb devices.txt -o gaps
+[ ! -s out ]
+[ "$(ls -AR)" = "$before" ]
+diff - err <<END
+ressplit: the whole table gives fr-FR-normal-xhdpi no value for 1 resource, starting with hello
+ressplit: --allow-missing splits anyway
+END
+expect_exit 0 "$PROGRAM" split gap.rtb devices.txt -o gaps --allow-missing
+
 expect_exit 2 "$PROGRAM" dump missing
 expect_text err 'no such file or folder'
 
