@@ -124,7 +124,8 @@ fn split_table(whole_file: cli.File, list_file: cli.File, options: SplitOptions)
   shipment = ship(whole, listed, split_id_of(contents, targets))
   if options.out is some(folder) { save_shipment(folder, shipment) }
   print(report.summary(whole, contents.size, listed, shipment.bundle))
-  for warning in missing { io.print_error("ressplit: warning: {warning}") }
+  for warning in missing { warn(warning) }
+  if report.unlisted_warning(whole) is some(warning) { warn(warning) }
 }
 
 fn resolve_files(files: Files, qualifiers: Str) {
@@ -203,6 +204,8 @@ fn save_shipment(folder: cli.File, shipment: Shipment) {
 fn print(text: Str) {
   io.with_stdout(add => add(text)) catch e { fail cant_write("the output is incomplete: {e}") }
 }
+
+fn warn(warning: Str) { io.print_error("ressplit: warning: {warning}") }
 
 fn invalid(file: cli.File, message: Str) -> Failure {
   Failure { trouble: :invalid_input, message: "{file.text()}: {message}" }

@@ -117,9 +117,17 @@ const example_report = """
   mdpi            1
   """
 
+fn unlisted_line(gap: Str) -> Text {
+  "ressplit: warning: a phone that isn't listed may have {gap}\n"
+}
+
 test "split reports each device's downloads, with or without saving them" with scenarios {
   with_tool(() => {
-    expected = CommandResult { stdout: "{example_report}\n" }
+    expected = CommandResult {
+      stdout: "{example_report}\n",
+      stderr: unlisted_line("no value for 1 resource, starting with icon/card"),
+    }
+
     expect run_command("split bank.rtb devices.txt") == expected
     expect run_command("split bank.rtb devices.txt -o out") == expected
     expect run_command("split bank.rtb devices.txt --allow-missing") == expected
@@ -229,6 +237,7 @@ test "split --allow-missing warns of a resource that a device can't resolve" wit
     expect ran.exit_code == 0
     expect ran.stderr
       == "ressplit: warning: the whole table gives de-DE-normal-hdpi no value for 1 resource, starting with a\n"
+        + unlisted_line("no value for 1 resource, starting with a")
   })
 }
 
@@ -375,6 +384,8 @@ const regional = """
     default = @label/terms
   """
 
+const lacks_terms = "no value for 2 resources, starting with label/terms"
+
 const spanish_devices = """
   Mexico phone = es-MX-xhdpi
   Lima tablet = es-PE-large-xhdpi
@@ -443,7 +454,7 @@ const spanish_report = """
 test "split keeps the variants for 419 that a listed country selects" with scenarios {
   with_regional_table(() => {
     expect run_command("split t.rtb spanish.txt -o a")
-      == CommandResult { stdout: "{spanish_report}\n" }
+      == CommandResult { stdout: "{spanish_report}\n", stderr: unlisted_line(lacks_terms) }
     expect run_command("resolve -d es-PE-large-xhdpi a/base.rtb a/es.rtb a/es-large.rtb")
       == printed([
         `0x00000001 label/computer = "Computadora"`,
@@ -455,8 +466,6 @@ test "split keeps the variants for 419 that a listed country selects" with scena
       ])
   })
 }
-
-const lacks_terms = "no value for 2 resources, starting with label/terms"
 
 test "split names each kind of device that lacks a value, and saves nothing" with scenarios {
   out = each("", " -o new", " -o used")
@@ -498,7 +507,8 @@ test "split --allow-missing ships the gaps, and resolve gives their reasons" wit
     expect run_command("split t.rtb mixed.txt -o b --allow-missing") == CommandResult {
       stdout: "{mixed_report}\n",
       stderr: "ressplit: warning: the whole table gives en-GB-normal-xhdpi {lacks_terms}\n"
-        + "ressplit: warning: the whole table gives en-JM-normal-xhdpi {lacks_terms}\n",
+        + "ressplit: warning: the whole table gives en-JM-normal-xhdpi {lacks_terms}\n"
+        + unlisted_line(lacks_terms),
     }
 
     expect run_command("resolve -d en-JM-xhdpi b/base.rtb") == printed([

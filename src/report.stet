@@ -5,7 +5,7 @@ import ./config { Config, Device, unqualified }
 import ./devices { Listed }
 import ./listing { name_of }
 import ./qualifiers { config_text, device_text }
-import ./resolve { Outcome, has_every_value, resolve }
+import ./resolve { Outcome, has_every_value, resolve, resolve_defaults }
 import ./resources { Id, Table }
 import ./split { Split, split }
 
@@ -112,6 +112,16 @@ pub fn missing_values(whole: Table, devices: [Device]) -> List<Text> {
     gap = try gap_text(whole, resolve(whole, device))
     "the whole table gives {device_text(device)} {gap}"
   })
+}
+
+// The defaults are all that a phone which isn't listed can count on.
+pub fn unlisted_warning(whole: Table) -> Text? {
+  claim (result is none)
+    == every id, _ in whole.names { resolve_defaults(whole).get(id) is some(:found(_)) }
+  claim terminates
+
+  gap = try gap_text(whole, resolve_defaults(whole))
+  "a phone that isn't listed may have {gap}"
 }
 
 // Counts the resources that have no value, and names the one with the lowest number.

@@ -9,6 +9,23 @@ test "missing values and cycles get one line for each kind of device" {
     == ["the whole table gives de-normal-mdpi no value for 2 resources, starting with a"]
 }
 
+fn unlisted_warning_for(text: Str) -> Text? { unlisted_warning(source.parse(text)) }
+
+test "an unlisted phone may lack what has no default, and whatever leads there or into a cycle" {
+  expect unlisted_warning_for("") is none
+  expect unlisted_warning_for("0x1 a\ndefault = @b\nfr = @a\n0x2 b\ndefault = #000000") is none
+
+  may_lack = "a phone that isn't listed may have no value for"
+  for variants in ["", "mdpi = #000000", "small = #000000", "419 = #000000", "default = @a"] {
+    expect unlisted_warning_for("0x1 a\n{variants}") == "{may_lack} 1 resource, starting with a"
+  }
+
+  expect unlisted_warning_for("0x9 a\nfr = #000000\n0x5 b\ndefault = @a\n0x2 c\ndefault = @b")
+    == "{may_lack} 3 resources, starting with c"
+  expect unlisted_warning_for("0x3 a\ndefault = @b\n0x2 b\ndefault = @a\n0x1 c\ndefault = @b")
+    == "{may_lack} 3 resources, starting with c"
+}
+
 test "the report says when nothing was dropped" {
   expect dropped_table(Table {}, split(Table {}, [])) == "No variant was dropped.\n"
 }
@@ -63,4 +80,6 @@ test "splitting takes no more memory for a long value that's reached many times"
   })
 
   expect printed.ends_with("No variant was dropped.\n")
+  warning = tasks.isolated(limits: tasks.Limits { memory: 3 << 20 }, () => unlisted_warning(whole))
+  expect (warning is none) == whole.has(0, unqualified)
 }

@@ -2,7 +2,7 @@
 import ./config { Config, Device, unqualified }
 import ./model
 import ./qualifiers { config_text, device_text }
-import ./resources { Table }
+import ./resources { Id, Table }
 
 // A device is named for its position, as in d0.
 pub data Expected { whole: Table, devices: List<Device> }
@@ -111,4 +111,26 @@ pub fn Expected.missing_values(self, prefix: Str) -> Text {
   text
 }
 
-pub fn Expected.warnings(self) -> Text { @missing_values("ressplit: warning: ") }
+// The resources that get no value from the defaults alone. Each pass finds those that have one by a
+// reference more.
+fn Expected.lacking_by_default(self) -> List<Id> {
+  var lacking = @whole.names.keys().sorted()
+  defaults = @whole.sections.get(unqualified) else return lacking
+  for _ in 0..@whole.names.size {
+    lacking = lacking.filter(id => match defaults.get(id) {
+      none => true
+      some(:reference(target)) => lacking.has(target)
+      some(_) => false
+    })
+  }
+
+  lacking
+}
+
+pub fn Expected.warnings(self) -> Text {
+  var text = @missing_values("ressplit: warning: ")
+  lacking = @lacking_by_default()
+  first = lacking.first() else return text
+  text.add("ressplit: warning: a phone that isn't listed may have no value for ")
+  text + "{lacking.size.with_noun("resource", "resources")}, starting with {@whole.names[first]}\n"
+}

@@ -45,15 +45,37 @@ pub fn resolve(resources: Table, device: Device) -> Map<Id, Outcome> {
   claim terminates
   claim never panics
 
-  picks = resources.picks(device)
-  var outcomes = Map<Id, Outcome>()
-  for id, _ in resources.names { follow(picks, id, edit outcomes) }
-  outcomes
+  follow_all(resources.picks(device), resources.names)
+}
+
+// Resolves every resource that the table names from the default variants alone. No device can stand
+// in for this, since any device accepts every density.
+pub fn resolve_defaults(resources: Table) -> Map<Id, Outcome> {
+  claim every id, _ in resources.names {
+    result.get(id) is some(outcome) and any picks: Map<Id, Variant> {
+      resources.are_defaults(picks) and leads_to(picks, id, outcome)
+    }
+  }
+
+  claim terminates
+  claim never panics
+
+  follow_all(resources.defaults(), resources.names)
 }
 
 // Each resource ends at a value on the device, and not at a missing variant or in a cycle.
 pub spec fn has_every_value(resources: Table, device: Device) -> Bool {
   every id, _ in resources.names { resolve(resources, device).get(id) is some(:found(_)) }
+}
+
+fn follow_all(picks: Map<Id, Variant>, names: Map<Id, Text>) -> Map<Id, Outcome> {
+  claim every id, _ in names {
+    result.get(id) is some(outcome) and leads_to(picks, id, outcome)
+  }
+
+  var outcomes = Map<Id, Outcome>()
+  for id, _ in names { follow(picks, id, edit outcomes) }
+  outcomes
 }
 
 // Records the outcome of `start` and of each resource on the way, so no chain is walked twice.

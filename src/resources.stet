@@ -1,5 +1,5 @@
 // A table of resources, and the variant of each that a device picks.
-import ./config { Config, Density, Device }
+import ./config { Config, Density, Device, unqualified }
 import ./preferences { comes_before, fits, is_in_419 }
 
 // A resource's number, which an app's code has compiled in.
@@ -139,6 +139,22 @@ pub fn Table.picks(self, device: Device) -> Map<Id, Variant> {
   }
 
   best
+}
+
+// `picks` has each resource's default variant, and nothing else.
+pub spec fn Table.are_defaults(self, picks: Map<Id, Variant>) -> Bool {
+  every id: Id {
+    picks.get(id) == @value(id, unqualified).map(value => Variant { config: unqualified, value })
+  }
+}
+
+pub fn Table.defaults(self) -> Map<Id, Variant> {
+  claim @are_defaults(result)
+
+  var picks = Map<Id, Variant>()
+  section = @sections.get(unqualified) else return picks
+  for id, value in section { picks[id] = Variant { config: unqualified, value } }
+  picks
 }
 
 spec fn better_of(device: Device, rival: Variant?, config: Config, value: Value?) -> Variant? {

@@ -22,7 +22,9 @@ BEGIN {
 }' > large.txt
 
 "$PROGRAM" compile large.txt -o large.rtb
-"$PROGRAM" split large.rtb devices.txt -o pieces > report
+"$PROGRAM" split large.rtb devices.txt -o pieces > report 2> errors
+echo "ressplit: warning: a phone that isn't listed may have no value for 4,000 resources, starting with r8" |
+  cmp - errors
 grep -q '^xxxhdpi  *2,000$' report
 
 # The folder has just the pieces that the report lists, at the sizes that it gives.
