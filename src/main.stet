@@ -105,6 +105,7 @@ fn split_table(whole_file: cli.File, list_file: cli.File, options: SplitOptions)
   claim before print(_) { ship returned _ }
   claim if succeeds { ship returned _ }
   claim never uses files except [files.read, save_shipment]
+  claim never uses Stdout except [print]
 
   contents = read_bytes(whole_file)
   TableFile { tag, resources: whole } = load_table(whole_file, contents)

@@ -94,7 +94,12 @@ pub proof fn listed_files_have_every_value(
   require is_sound(whole), listed.all_distinct(each_one => each_one.name), listed.has(entry)
   require ship(whole, listed, split_id).is_loaded_by(entry.name, loaded)
   require has_every_value(whole, entry.device)
-  claim has_every_value(install(loaded.map(file => file.resources)), entry.device)
+
+  spec installed = install(loaded.map(file => file.resources))
+  claim every id, _ in whole.names {
+    resolve(installed, entry.device)[id] == resolve(whole, entry.device)[id]
+      and resolve(installed, entry.device)[id] is :found(_)
+  }
 
   listed_files_resolve_like_the_whole(whole, listed, split_id, entry, loaded)
 }
