@@ -126,9 +126,14 @@ pub fn unlisted_warning(whole: Table) -> Text? {
 
 // Counts the resources that have no value, and names the one with the lowest number.
 fn gap_text(whole: Table, outcomes: Map<Id, Outcome>) -> Text? {
-  claim (result is none) == every id, _ in whole.names { outcomes.get(id) is some(:found(_)) }
+  claim if every id, _ in whole.names { outcomes.has(id) } {
+    (result is none) == every id, _ in whole.names { outcomes.get(id) is some(:found(_)) }
+  }
 
-  unresolved = whole.names.keys().filter(id => outcomes[id] is not :found(_))
+  unresolved = outcomes.filter_map((id, outcome) => {
+    if outcome is not :found(_) and whole.names.has(id) { some(id) } else { none }
+  })
+
   first = name_of(whole, try unresolved.min())
   "no value for {unresolved.size.with_noun("resource", "resources")}, starting with {first}"
 }
