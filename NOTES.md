@@ -51,6 +51,9 @@
   Lists count as the same if they have the same qualifiers in the same order, whatever the names.
   It takes pieces in any order, and ignores a repeat. It doesn't refuse too few optional pieces, but
   shows what a phone with just those would see, as it does before a download ends.
+- Pieces that were split before `419` fit its countries still load, but lack the variants for `419`
+  that were dropped then, so split the table again. `resolve` can't tell them from new pieces of the
+  same table and list.
 - `compile` refuses a repeated number, name or variant, a reference to an unknown name, and an
   escape for half a character, such as a lone `\ud83d`. It replaces an existing output file, unless
   that's its source.
