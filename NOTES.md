@@ -1,10 +1,7 @@
 # Notes
 
 ## Open questions
-- **Should the warning about unlisted phones look beyond the defaults?** It counts just what the
-  defaults leave without a value. Other variants can form a cycle that only an unlisted phone meets,
-  as `CA = @b` in `a` and `default = @a` in `b` do on `en-CA` if only `fr-CA` is listed and `b` has a
-  French value. Nothing warns of that.
+None.
 
 ## Rules that must always hold
 1. Every listed device gets the same value for every resource from the files that downloads.csv
@@ -20,6 +17,9 @@
    named number, and each name is valid and has one number.
 8. If `split` succeeds without `--allow-missing`, every listed device gets a value for every
    resource from its files, the same as from the whole table.
+9. A device that has its OLD files and follows its rows in updates.csv ends with exactly its NEW
+   files, byte for byte.
+10. `update` never succeeds if a name's number, or a number's name, differs between the two releases.
 
 ## Other rules that a user would notice
 - A device "could select" a variant only if that variant wins there, so one that fits but always
@@ -38,6 +38,8 @@
   prints the reason in place of the value, and exits with 0.
 - If the defaults alone leave some resources without a value, a `split` that succeeds ends with a
   warning that counts them and names the one with the lowest number. A `split` that fails doesn't.
+  It looks at the defaults alone, so not at a cycle of other variants that only an unlisted phone
+  meets.
 - Pieces needn't resist tampering, which is the job of the app's signature. One that's edited and
   given a new checksum is accepted, and if the original is given too, the later one wins.
 - `split` refuses an empty device list, two devices with one name, and a piece in place of a table.
@@ -64,3 +66,13 @@
   the kind of value that the resource has.
 - `dump` and `resolve` print a string's control characters and direction marks as escapes.
 - The report's percentages are rounded up, and its sizes are those of the uncompressed files.
+- `update` matches devices by name, even if their qualifiers changed. A piece is kept if OLD gave the
+  device the same bytes, else patched if OLD gave it that piece and the patch is smaller than the new
+  piece, and else downloaded. One that only OLD gave it is deleted.
+- With the same device list, 20 labels changed, added or removed anywhere among 5,000 cost a device
+  under 4,000 bytes beyond their new names and text.
+- `update` exits with 2 if a download list or a piece that it names can't be read. It exits with 1 for
+  a changed number or name, a malformed list, a piece that's damaged or isn't as listed, a folder that
+  mixes splits, or files that `resolve` would refuse. It then prints no report and saves nothing.
+- `apply` writes the new piece whole or not at all. It exits with 1 and writes nothing if the patch is
+  damaged or was made from another file.
