@@ -9,6 +9,7 @@ import ./download_list { csv_text }
 import ./install { install }
 import ./lines { LineError }
 import ./listing
+import ./patch_file
 import ./qualifiers { parse_device }
 import ./report
 import ./resolve { has_every_value }
@@ -31,7 +32,8 @@ type Command =
   | split(whole: cli.File, devices: cli.File, SplitOptions)
   // print what a device gets from a table, or from its pieces
   | resolve(files: Files, ResolveOptions)
-  | dump(file: cli.File)  // print a table or a piece as text
+  | dump(file: cli.File)                                   // print a table or a piece as text
+  | apply(piece: cli.File, patch: cli.File, ApplyOptions)  // make a new piece from a patch
 
 data CompileOptions {
   out: cli.File,  // the table to write
@@ -46,12 +48,17 @@ data ResolveOptions {
   device: Text,  // such as fr-CA-large-xhdpi
 }
 
+data ApplyOptions {
+  out: cli.File,  // the new piece, which may replace the old one
+}
+
 type Files = List<cli.File> where it.size > 0
 
 Command is cli.Cli
 CompileOptions is cli.Cli { out as "-o --out TABLE" }
 SplitOptions is cli.Cli { out as "-o --out FOLDER" }
 ResolveOptions is cli.Cli { device as "-d --device QUALIFIERS" }
+ApplyOptions is cli.Cli { out as "-o --out OUT" }
 
 table Trouble   | exit_code: u8 {
   invalid_input | 1
@@ -77,6 +84,7 @@ fn run(command: Command) {
     :split(whole, list, options) => split_table(whole, list, options)
     :resolve(files, options) => resolve_files(files, options.device)
     :dump(file) => print(listing.source_text(read_table(file).resources))
+    :apply(piece, patch, options) => apply_patch(piece, patch, options.out)
   }
 }
 
@@ -156,6 +164,20 @@ fn install_files(take files: List<TableFile>) -> Table {
   }
 
   installed
+}
+
+fn apply_patch(piece: cli.File, patch: cli.File, out: cli.File) {
+  // Nothing is written but what the patch made.
+  claim before io.save(_, saved, _) {
+    any patch_file.apply(_, _) returned made { saved == made }
+  }
+
+  claim never uses files except [files.read, io.save]
+
+  before = read_bytes(piece)
+  contents = read_bytes(patch)
+  after = patch_file.apply(contents, before) catch e { fail invalid(patch, e.message) }
+  io.save(out.path(), after) catch e { fail cant_write("{e}") }
 }
 
 // ## Input and output
