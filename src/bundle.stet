@@ -1,8 +1,8 @@
 // The files that a split is shipped as.
 import crc
 import ./config { Config, Device }
-import ./qualifiers { config_text, device_text, texts_differ }
-import ./split { Split, base }
+import ./qualifiers { config_text, device_text, parse_config, texts_differ }
+import ./split { Split, base, home_of }
 import ./table_file { PieceTag, TableFile, decode, encode, is_file_of }
 
 pub const list_name = "downloads.csv"
@@ -75,6 +75,14 @@ pub fn file_name(key: Config) -> Text {
   claim result.ends_with(".rtb")
 
   if key == base { "base.rtb" } else { "{config_text(key)}.rtb" }
+}
+
+// Whether `split` could save a piece under this name, which then can't lead out of its folder.
+pub fn is_piece_name(name: Str) -> Bool {
+  claim if result { name.ends_with(".rtb") }
+
+  key = parse_config(name.trim_suffix(".rtb")) catch _ { base }
+  name == file_name(home_of(key))
 }
 
 pub proof fn pieces_never_share_a_name(a: Config, b: Config) {

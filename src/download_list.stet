@@ -1,8 +1,9 @@
 // downloads.csv, which tells each phone the files to fetch.
 import csv
-import ./bundle { Bundle }
+import ./bundle { Bundle, is_piece_name }
 import ./devices { Listed }
-import ./qualifiers { device_text }
+import ./lines { Line, LineError }
+import ./qualifiers { device_text, parse_device }
 
 pub data Download { listed: Listed, file: Text, bytes: Size }
 
@@ -84,3 +85,46 @@ fn write_csv(rows: [List<Text>]) -> Text {
   proof csv.written_table_reads_back(out.pending_text(), rows, ',', false)
   out.take_text()
 }
+
+// Reads a list back, and refuses one that `split` couldn't have written.
+pub fn parse(text: Str) -> List<Download> {
+  parse_rows(text) catch csv.ParseError(e) {
+    fail LineError { number: e.line, message: "{e.kind.message()}" }
+  }
+}
+
+fn parse_rows(text: Str) -> List<Download> {
+  var reader = csv.reader(text, ',')
+  if not reader.next() or reader.row != ["device", "qualifiers", "file", "bytes"] {
+    fail LineError { number: 1, message: "expected device,qualifiers,file,bytes" }
+  }
+
+  var rows = List<Download>(), files_by_device = Map<Text, Set<Text>>()
+  while reader.next() {
+    line = Line { number: reader.line, text: "" }
+    row = parse_row(reader.row, line)
+    name = row.listed.name
+    if files_by_device.has(name) and rows.last()?.listed != row.listed {
+      fail line.error("there's already a device named {name}")
+    }
+
+    edit files = files_by_device.get_or_insert(name, Set())
+    if files.has(row.file) { fail line.error("{name} already has {row.file}") }
+    files.add(row.file)
+    rows.push(row)
+  }
+
+  if rows.is_empty() { fail LineError { number: 2, message: "no device is listed" } }
+  rows
+}
+
+fn parse_row(cells: [Text], line: Line) -> Download {
+  [name, qualifiers, file, digits] = cells else fail line.error("expected four cells")
+  if name.is_empty() { fail line.error("a device needs a name") }
+  device = parse_device(qualifiers) catch e { fail line.error("{e}") }
+  if not is_piece_name(file) { fail line.error("'{file}' isn't the name of a piece") }
+  bytes = parse_size(digits) else fail line.error("'{digits}' isn't a number of bytes")
+  Download { listed: Listed { name, device }, file, bytes }
+}
+
+fn parse_size(digits: Str) -> Size? { Size.of(try digits.parse_digits(10)) }
