@@ -2,8 +2,9 @@
 import ./config { Config, Device }
 import ./resolve { Outcome, leads_to, resolve, resolves_to, same_picks_lead_to_the_same }
 import ./resources { Id, Section, Table, Variant }
-import ./soundness { is_sound }
+import ./soundness { check_sound, is_sound }
 import ./split { Split, home_of, split }
+import ./table_file { TableFile, belong_together, check_together }
 
 part proofs/install
 
@@ -60,6 +61,27 @@ pub spec fn is_union(all: Table, pieces: [Table]) -> Bool {
         }
       }
     }
+}
+
+pub data Misfit { message: Text }
+
+pub fn install_files(take files: List<TableFile>) -> Table {
+  // It accepts exactly the files that belong together and add up to a sound table.
+  spec together = install((old files).map(file => file.resources))
+  claim succeeds == (belong_together((old files).map(file => file.tag)) and is_sound(together))
+  claim if succeeds { identical(result, together) }
+
+  check_together(files.map(file => file.tag)) catch e { fail Misfit { message: e.message } }
+
+  // A `map` would copy each table.
+  var pieces = List<Table>()
+  for file in take files { pieces.push(file.resources) }
+  installed = install(pieces)
+  check_sound(installed) catch flaw {
+    fail Misfit { message: "these pieces don't fit their base: {flaw}" }
+  }
+
+  installed
 }
 
 pub fn install(pieces: [Table]) -> Table {

@@ -6,18 +6,17 @@ import system
 import ./bundle { list_name, split_id_of }
 import ./devices { Listed }
 import ./download_list { csv_text }
-import ./install { install }
+import ./install { Misfit, install, install_files }
 import ./lines { LineError }
 import ./listing
 import ./patch_file
 import ./qualifiers { parse_device }
 import ./report
 import ./resolve { has_every_value }
-import ./resources { Table }
 import ./shipment { Shipment, ship }
-import ./soundness { Flaw, check_sound, is_sound }
+import ./soundness { Flaw, is_sound }
 import ./source
-import ./table_file { TableFile, belong_together }
+import ./table_file { TableFile }
 
 // Whatever the files hold, only a sound table is split or resolved.
 claim before ship(whole, listed, _) { is_sound(whole) and listed.all_distinct(entry => entry.name) }
@@ -142,28 +141,11 @@ fn resolve_files(files: Files, qualifiers: Str) {
     fail Failure { trouble: :usage, message: "--device: {e}" }
   }
 
-  print(listing.resolved_text(install_files(files.map(read_table)), device))
-}
-
-fn install_files(take files: List<TableFile>) -> Table {
-  // It accepts exactly the files that belong together and add up to a sound table.
-  spec together = install((old files).map(file => file.resources))
-  claim succeeds == (belong_together((old files).map(file => file.tag)) and is_sound(together))
-  claim if succeeds { identical(result, together) }
-
-  table_file.check_together(files.map(file => file.tag)) catch e {
+  installed = install_files(files.map(read_table)) catch Misfit(e) {
     fail Failure { trouble: :invalid_input, message: e.message }
   }
 
-  // A `map` would copy each table.
-  var pieces = List<Table>()
-  for file in take files { pieces.push(file.resources) }
-  installed = install(pieces)
-  check_sound(installed) catch flaw {
-    fail Failure { trouble: :invalid_input, message: "these pieces don't fit their base: {flaw}" }
-  }
-
-  installed
+  print(listing.resolved_text(installed, device))
 }
 
 fn apply_patch(piece: cli.File, patch: cli.File, out: cli.File) {
