@@ -42,7 +42,7 @@ pub fn resolved_text(resources: Table, device: Device) -> Text {
   text
 }
 
-fn id_text(id: Id) -> Text { "0x{id.hex(8)}" }
+pub fn id_text(id: Id) -> Text { "0x{id.hex(8)}" }
 
 pub fn name_of(resources: Table, id: Id) -> Text {
   printf.replace_control_chars(resources.names.get(id) else return id_text(id))
