@@ -68,7 +68,7 @@ pub fn csv_text(rows: [Download]) -> Text {
   write_csv(cells)
 }
 
-fn write_csv(rows: [List<Text>]) -> Text {
+pub fn write_csv(rows: [List<Text>]) -> Text {
   proved require every row in rows { row.size == 4 }
   claim csv.rows(result, ',') == rows
 
