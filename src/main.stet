@@ -11,12 +11,15 @@ import ./lines { LineError }
 import ./listing
 import ./patch_file
 import ./qualifiers { parse_device }
+import ./release { Fault, Release }
 import ./report
 import ./resolve { has_every_value }
 import ./shipment { Shipment, ship }
 import ./soundness { Flaw, is_sound }
 import ./source
 import ./table_file { TableFile }
+import ./update { Update, plan, updates_name }
+import ./update_report
 
 // Whatever the files hold, only a sound table is split or resolved.
 claim before ship(whole, listed, _) { is_sound(whole) and listed.all_distinct(entry => entry.name) }
@@ -31,7 +34,9 @@ type Command =
   | split(whole: cli.File, devices: cli.File, SplitOptions)
   // print what a device gets from a table, or from its pieces
   | resolve(files: Files, ResolveOptions)
-  | dump(file: cli.File)                                   // print a table or a piece as text
+  | dump(file: cli.File)  // print a table or a piece as text
+  // report what each device fetches to get from one split to the next
+  | update(old_folder: cli.File, new_folder: cli.File, UpdateOptions)
   | apply(piece: cli.File, patch: cli.File, ApplyOptions)  // make a new piece from a patch
 
 data CompileOptions {
@@ -47,6 +52,10 @@ data ResolveOptions {
   device: Text,  // such as fr-CA-large-xhdpi
 }
 
+data UpdateOptions {
+  out: cli.File?,  // a new folder for what the devices fetch. Without it, nothing is written
+}
+
 data ApplyOptions {
   out: cli.File,  // the new piece, which may replace the old one
 }
@@ -57,6 +66,7 @@ Command is cli.Cli
 CompileOptions is cli.Cli { out as "-o --out TABLE" }
 SplitOptions is cli.Cli { out as "-o --out FOLDER" }
 ResolveOptions is cli.Cli { device as "-d --device QUALIFIERS" }
+UpdateOptions is cli.Cli { out as "-o --out FOLDER" }
 ApplyOptions is cli.Cli { out as "-o --out OUT" }
 
 table Trouble   | exit_code: u8 {
@@ -83,6 +93,7 @@ fn run(command: Command) {
     :split(whole, list, options) => split_table(whole, list, options)
     :resolve(files, options) => resolve_files(files, options.device)
     :dump(file) => print(listing.source_text(read_table(file).resources))
+    :update(old_folder, new_folder, options) => update_devices(old_folder, new_folder, options.out)
     :apply(piece, patch, options) => apply_patch(piece, patch, options.out)
   }
 }
@@ -148,6 +159,30 @@ fn resolve_files(files: Files, qualifiers: Str) {
   print(listing.resolved_text(installed, device))
 }
 
+fn update_devices(old_folder: cli.File, new_folder: cli.File, out: cli.File?) {
+  // Nothing is saved or reported unless there's a plan, so never if a number has changed.
+  claim before save_update(_, saved) {
+    any plan(_, _) returned planned { identical(saved, planned) }
+  }
+
+  claim before print(_) { plan returned _ }
+  claim if succeeds { plan returned _ }
+  claim never uses files except [files.read, save_update]
+  claim never uses Stdout except [print]
+
+  before = read_release(old_folder)
+  after = read_release(new_folder)
+  planned = plan(before, after) catch e {
+    last = e.lines.size - 1
+    for line in e.lines[..last] { io.print_error("ressplit: {line}") }
+    fail Failure { trouble: :invalid_input, message: e.lines[last] }
+  }
+
+  if out is some(folder) { save_update(folder, planned) }
+  print(update_report.summary(before, after, planned))
+  for warning in update_report.warnings(before, after) { warn(warning) }
+}
+
 fn apply_patch(piece: cli.File, patch: cli.File, out: cli.File) {
   // Nothing is written but what the patch made.
   claim before io.save(_, saved, _) {
@@ -164,8 +199,10 @@ fn apply_patch(piece: cli.File, patch: cli.File, out: cli.File) {
 
 // ## Input and output
 
-fn read_bytes(file: cli.File) -> List<u8> {
-  io.read(file.path()) catch e { fail Failure { trouble: :cant_read, message: "{e}" } }
+fn read_bytes(file: cli.File) -> List<u8> { read_path(file.path()) }
+
+fn read_path(path: Path) -> List<u8> {
+  io.read(path) catch e { fail Failure { trouble: :cant_read, message: "{e}" } }
 }
 
 fn read_text(file: cli.File) -> Text {
@@ -189,8 +226,34 @@ fn read_devices(file: cli.File) -> List<Listed> {
   listed
 }
 
-// The folder has to be new or empty, so that no piece of an earlier split is left among these.
+fn read_release(folder: cli.File) -> Release {
+  text = read_path("{folder.path()}/{list_name}").into_text()
+    else fail invalid_in(folder, list_name, "this isn't UTF-8 text")
+  rows = download_list.parse(text) catch e {
+    fail invalid_in(folder, list_name, "line {e.number}: {e.message}")
+  }
+
+  var files = Map<Text, List<u8>>()
+  for row in rows {
+    if not files.has(row.file) { files[row.file] = read_path("{folder.path()}/{row.file}") }
+  }
+
+  Release(rows, files) catch Fault(fault) {
+    name = fault.file else fail invalid(folder, fault.message)
+    fail invalid_in(folder, name, fault.message)
+  }
+}
+
 fn save_shipment(folder: cli.File, shipment: Shipment) {
+  save_folder(folder, shipment.bundle.files, list_name, csv_text(shipment.rows))
+}
+
+fn save_update(folder: cli.File, planned: Update) {
+  save_folder(folder, planned.files, updates_name, planned.csv_text())
+}
+
+// The folder has to be new or empty, so that no file of an earlier run is left among these.
+fn save_folder(folder: cli.File, files: Map<Text, List<u8>>, csv_name: Str, csv: Str) {
   options = system.TreeOptions {
     max_total_bytes: system.no_limit,
     max_entries: system.no_limit,
@@ -199,8 +262,8 @@ fn save_shipment(folder: cli.File, shipment: Shipment) {
   }
 
   file_trees.save_tree_with(folder.path(), options, (edit tree) => {
-    for name, contents in shipment.bundle.files { tree.add_file(name, add => add(contents)) }
-    tree.add_file(list_name, add => add(csv_text(shipment.rows)))
+    for name, contents in files { tree.add_file(name, add => add(contents)) }
+    tree.add_file(csv_name, add => add(csv))
   }) catch e {
     fail cant_write("{folder.text()}: {e}")
   }
@@ -214,6 +277,11 @@ fn warn(warning: Str) { io.print_error("ressplit: warning: {warning}") }
 
 fn invalid(file: cli.File, message: Str) -> Failure {
   Failure { trouble: :invalid_input, message: "{file.text()}: {message}" }
+}
+
+fn invalid_in(folder: cli.File, name: Str, message: Str) -> Failure {
+  path = "{folder.text().trim_suffix("/")}/{name}"
+  Failure { trouble: :invalid_input, message: "{path}: {message}" }
 }
 
 fn invalid_line(file: cli.File, error: LineError) -> Failure {

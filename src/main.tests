@@ -6,8 +6,8 @@ import ./report_model { Expected }
 import ./resources { Id }
 import ./samples { FewValues, SampleDevice, SampleVariant, table_of }
 import server/scenarios {
-  CommandResult, check_all_or_nothing, check_concurrent, read_file, read_file_bytes, run_command,
-  write_file,
+  CommandResult, check_all_or_nothing, check_concurrent, read_file, read_file_bytes, remove_file,
+  run_command, write_file,
 }
 
 const bank: Str = embed "../example/bank.txt"
@@ -584,4 +584,225 @@ test "whatever fails, a piece is patched whole or not at all" with scenarios {
 
 test "a piece can be read while it's patched" with scenarios {
   with_patch(() => check_concurrent("apply old/fr.rtb fr.patch -o old/fr.rtb", "dump old/fr.rtb"))
+}
+
+// ## Updates
+
+const first_release = """
+  0x1 label/pay
+    default = "Pay"
+    de = "Zahlen"
+    fr = "Payer"
+    fr-CA = "Régler"
+  0x2 label/title
+    default = @label/pay
+  0x3 label/fraud
+    default = "We will never ask for your PIN or password by phone, text or email. If someone does, hang up and call the number on the back of your card. We will never ask you to move money to a safe account."
+    de = "Wir fragen Sie niemals per Telefon, SMS oder E-Mail nach Ihrer PIN oder Ihrem Passwort."
+    es = "Nunca le pediremos su PIN ni su contraseña por teléfono, SMS o correo electrónico. Si alguien lo hace, cuelgue y llame al número que figura en el reverso de su tarjeta."
+    fr = "Nous ne vous demanderons jamais votre code secret par téléphone, SMS ou courriel. Si cela arrive, raccrochez et appelez le numéro au dos de votre carte. Nous ne vous demanderons jamais de virer votre argent vers un compte sûr."
+  0x4 label/cheque
+    default = "Deposit a cheque"
+  0x6 icon/debit
+    default = icon "res/drawable/contactless_debit_card_front.png"
+    xhdpi = icon "res/drawable-xhdpi/contactless_debit_card_front.png"
+    xxhdpi = icon "res/drawable-xxhdpi/contactless_debit_card_front.png"
+  0x7 icon/credit
+    default = icon "res/drawable/contactless_credit_card_front.png"
+    xhdpi = icon "res/drawable-xhdpi/contactless_credit_card_front.png"
+    xxhdpi = icon "res/drawable-xxhdpi/contactless_credit_card_front.png"
+  0x8 icon/branch
+    default = icon "res/drawable/nearest_branch_map_marker.png"
+    xhdpi = icon "res/drawable-xhdpi/nearest_branch_map_marker.png"
+    xxhdpi = icon "res/drawable-xxhdpi/nearest_branch_map_marker.png"
+  0x9 icon/lock
+    default = icon "res/drawable/card_frozen_padlock_badge.png"
+    xhdpi = icon "res/drawable-xhdpi/card_frozen_padlock_badge.png"
+    xxhdpi = icon "res/drawable-xxhdpi/card_frozen_padlock_badge.png"
+  """
+
+const first_devices = """
+  London phone = en-GB-xxhdpi
+  Paris phone = fr-FR-xhdpi
+  Montreal tablet = fr-CA-large-xhdpi
+  Berlin phone = de-DE-xhdpi
+  Zurich phone = de-CH-xhdpi
+  """
+
+const second_devices = """
+  Paris phone = fr-FR-xhdpi
+  London phone = en-GB-xxhdpi
+  Montreal tablet = fr-CA-large-xhdpi
+  Zurich phone = fr-CH-xhdpi
+  Madrid phone = es-ES-xhdpi
+  """
+
+const first_report = """
+  The whole table has 8 resources and 22 variants in 1,719 bytes.
+
+  PIECE       VARIANTS  BYTES
+  base.rtb           8    603
+  de.rtb             2    192
+  fr.rtb             3    378
+  xhdpi.rtb          4    295
+  xxhdpi.rtb         4    299
+
+  DEVICE           BYTES  OF WHOLE  DOWNLOADS
+  London phone       902       53%  base.rtb xxhdpi.rtb
+  Paris phone      1,276       75%  base.rtb fr.rtb xhdpi.rtb
+  Montreal tablet  1,276       75%  base.rtb fr.rtb xhdpi.rtb
+  Berlin phone     1,090       64%  base.rtb de.rtb xhdpi.rtb
+  Zurich phone     1,090       64%  base.rtb de.rtb xhdpi.rtb
+
+  DROPPED  VARIANTS
+  es              1
+  """
+
+const second_report = """
+  The whole table has 8 resources and 22 variants in 1,716 bytes.
+
+  PIECE       VARIANTS  BYTES
+  base.rtb           8    589
+  es.rtb             1    265
+  fr.rtb             3    389
+  xhdpi.rtb          4    295
+  xxhdpi.rtb         4    299
+
+  DEVICE           BYTES  OF WHOLE  DOWNLOADS
+  Paris phone      1,273       75%  base.rtb fr.rtb xhdpi.rtb
+  London phone       888       52%  base.rtb xxhdpi.rtb
+  Montreal tablet  1,273       75%  base.rtb fr.rtb xhdpi.rtb
+  Zurich phone     1,273       75%  base.rtb fr.rtb xhdpi.rtb
+  Madrid phone     1,149       67%  base.rtb es.rtb xhdpi.rtb
+
+  DROPPED  VARIANTS
+  de              2
+  """
+
+fn second_release() -> Text {
+  first_release
+    .replace(`fr = "Payer"`, `fr = "Payer maintenant"`)
+    .replace("0x4 label/cheque", "0x5 label/save")
+    .replace("Deposit a cheque", "Save")
+}
+
+// Runs a test's commands on a machine that has two releases, split into old/ and new/.
+fn with_releases(scene: fn()) {
+  with_tool(() => {
+    write_file("v1.txt", first_release)
+    write_file("v2.txt", second_release())
+    write_file("d1.txt", first_devices)
+    write_file("d2.txt", second_devices)
+    expect run_command("compile v1.txt -o v1.rtb") == CommandResult {}
+    expect run_command("compile v2.txt -o v2.rtb") == CommandResult {}
+    expect run_command("split v1.rtb d1.txt -o old") == printed([first_report])
+    expect run_command("split v2.rtb d2.txt -o new") == printed([second_report])
+    scene()
+  })
+}
+
+const second_update = """
+  DEVICE           CHANGED  KB  DOWNLOADS
+  Paris phone            4   1  base.patch fr.patch xhdpi.patch
+  London phone           2   1  base.patch xxhdpi.patch
+  Montreal tablet        2   1  base.patch fr.patch xhdpi.patch
+  Zurich phone           5   1  base.patch fr.rtb xhdpi.patch
+  Madrid phone         new   2  base.rtb es.rtb xhdpi.rtb
+  """
+
+test "update reports what each device fetches, and its patches give the new values" with scenarios {
+  with_releases(() => {
+    expected = CommandResult {
+      stdout: "{second_update}\n",
+      stderr: "ressplit: warning: Berlin phone is no longer listed\n",
+    }
+
+    expect run_command("update old new") == expected
+    expect run_command("update old new -o up") == expected
+    expect run_command("apply old/fr.rtb up/fr.patch -o fr.rtb") == CommandResult {}
+    expect run_command("resolve -d fr-FR-xhdpi new/base.rtb fr.rtb new/xhdpi.rtb") == printed([
+      `0x00000001 label/pay = "Payer maintenant"`,
+      `0x00000002 label/title = "Payer maintenant"`,
+      `0x00000003 label/fraud = "Nous ne vous demanderons jamais votre code secret par téléphone, SMS ou courriel. Si cela arrive, raccrochez et appelez le numéro au dos de votre carte. Nous ne vous demanderons jamais de virer votre argent vers un compte sûr."`,
+      `0x00000005 label/save = "Save"`,
+      `0x00000006 icon/debit = icon "res/drawable-xhdpi/contactless_debit_card_front.png"`,
+      `0x00000007 icon/credit = icon "res/drawable-xhdpi/contactless_credit_card_front.png"`,
+      `0x00000008 icon/branch = icon "res/drawable-xhdpi/nearest_branch_map_marker.png"`,
+      `0x00000009 icon/lock = icon "res/drawable-xhdpi/card_frozen_padlock_badge.png"`,
+    ])
+    expect run_command("apply fr.rtb up/fr.patch -o again.rtb")
+      == refusal(1, "up/fr.patch: {for_another_file}")
+  })
+}
+
+// `update` gives this answer in either place, and saves nothing.
+fn expect_new_is_refused(expected: CommandResult) {
+  expect run_command("update old new -o up") == expected
+  expect run_command("update new old -o up") == expected
+  expect read_file("up/updates.csv") is none
+}
+
+test "update refuses a folder whose list or piece is missing" with scenarios {
+  name = each("downloads.csv", "es.rtb")
+  with_releases(() => {
+    remove_file("new/{name}")
+    expect_new_is_refused(refusal(2, "\"new/{name}\": no such file or folder"))
+  })
+}
+
+test "update says which file is wrong, and ignores those that aren't listed" with scenarios {
+  with_releases(() => {
+    write_file("new/de.rtb", "not a piece")
+    expect run_command("update old new").exit_code == 0
+    write_file("new/xhdpi.rtb", bytes_of("old/xhdpi.rtb"))
+    expect_new_is_refused(refusal(1, "new: these pieces come from different splits"))
+    write_file("new/es.rtb", bytes_of("new/es.rtb")[..100])
+    expect_new_is_refused(refusal(1, "new/es.rtb: this table is damaged or incomplete"))
+    write_file("new/downloads.csv", "device,qualifiers,file,bytes\na,fr-mdpi,../v1.rtb,1719\n")
+    expect_new_is_refused(
+      refusal(1, "new/downloads.csv: line 2: '../v1.rtb' isn't the name of a piece")
+    )
+    write_file("new/downloads.csv", [0xff])
+    expect_new_is_refused(refusal(1, "new/downloads.csv: this isn't UTF-8 text"))
+  })
+}
+
+test "update names each resource that was renumbered, and does nothing else" with scenarios {
+  out = each("", " -o up", " -o new")
+  with_releases(() => {
+    renumbered = first_release.replace("0x1 ", "0x5 ").replace("label/title", "label/send")
+    write_file("v3.txt", renumbered)
+    expect run_command("compile v3.txt -o v3.rtb").exit_code == 0
+    expect run_command("split v3.rtb d2.txt -o third").exit_code == 0
+    expect run_command("update old third{out}") == CommandResult {
+      exit_code: 1,
+      stderr: "ressplit: label/pay was 0x00000001 and is now 0x00000005\n"
+        + "ressplit: 0x00000002 was label/title and is now label/send\n",
+    }
+
+    expect read_file("up/updates.csv") is none and read_file("new/updates.csv") is none
+  })
+}
+
+test "update leaves a folder that's in use alone" with scenarios {
+  with_releases(() => {
+    expect run_command("update old new -o old") == refusal(3, "old: it already exists")
+    expect read_file("old/updates.csv") is none
+  })
+}
+
+test "whatever fails, all of an update is saved or none" with scenarios {
+  with_patch(
+    () => check_all_or_nothing(
+      "update old new -o up",
+      reads: ["apply old/base.rtb up/base.patch -o x", "apply old/fr.rtb up/fr.patch -o x"],
+      ignored_files: ["x"],
+    )
+  )
+}
+
+test "two updates into one folder don't mix their files" with scenarios {
+  with_patch(() => {
+    check_concurrent("update old new -o up", "update new old -o up", busy: ["in progress"])
+  })
 }
