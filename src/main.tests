@@ -3,7 +3,7 @@ import csv
 import ./config { unqualified }
 import ./qualifiers { device_text, parse_config }
 import ./report_model { Expected }
-import ./resources { Id }
+import ./resources { Id, Table }
 import ./samples { FewValues, SampleDevice, SampleVariant, table_of }
 import server/scenarios {
   CommandResult, check_all_or_nothing, check_concurrent, read_file, read_file_bytes, remove_file,
@@ -804,5 +804,108 @@ test "whatever fails, all of an update is saved or none" with scenarios {
 test "two updates into one folder don't mix their files" with scenarios {
   with_patch(() => {
     check_concurrent("update old new -o up", "update new old -o up", busy: ["in progress"])
+  })
+}
+
+// Splits a table into a folder, for the devices that aren't none. Each is named by its position.
+fn split_into(folder: Str, whole: Table, samples: [SampleDevice?]) {
+  var list = ""
+  for at, sample in samples {
+    if sample is some(listed) { list.add("d{at} = {device_text(listed.device())}\n") }
+  }
+
+  write_file("t.rtb", table_file.encode(none, whole))
+  write_file("d.txt", list)
+  expect run_command("split t.rtb d.txt -o {folder} --allow-missing").exit_code == 0
+}
+
+fn rows_of(path: Str, device: Str) -> List<List<Text>> {
+  csv.rows(read_file(path) else panic("there's no list"), ',').filter(row => row[0] == device)
+}
+
+fn files_of(folder: Str, device: Str) -> Map<Text, List<u8>> {
+  rows = rows_of("{folder}/downloads.csv", device)
+  Map.of(rows, row => (row[2], bytes_of("{folder}/{row[2]}")))
+}
+
+fn resolved_lines(folder: Str, device: Str) -> Set<Text> {
+  rows = rows_of("{folder}/downloads.csv", device)
+  files = rows.map(row => "{folder}/{row[2]}").join(" ")
+  Set.of(run_command("resolve -d {rows[0][1]} {files}").stdout.lines().map(line => "{line}"))
+}
+
+// The CHANGED column, in the ticket's words.
+fn changed_on(device: Str) -> Text {
+  if files_of("old", device).is_empty() { return "new" }
+  before = resolved_lines("old", device)
+  after = resolved_lines("new", device)
+  differing = before.difference(after).union(after.difference(before))
+  "{Set.of(differing.map(line => "{line.cut(' ').0}")).size}"
+}
+
+// Does as a device's rows say, checks that each was the right one, and returns its report line.
+fn follow_rows(device: Str) -> Text {
+  wanted = files_of("new", device)
+  var held = files_of("old", device), fetched = List<Text>(), total = 0
+  rows = rows_of("up/updates.csv", device)
+  pieces = rows.map(row => row[2].replace(".patch", ".rtb"))
+  expect pieces == wanted.keys() + held.keys().filter(name => not wanted.has(name))
+  for at, row in rows {
+    (action, file, piece) = (row[1], row[2], pieces[at])
+    expect (action == "keep") == (held.get(piece) == wanted.get(piece))
+    size = if action is "patch" | "download" { size_of("up/{file}") } else { 0 }
+    expect row[3] == "{size}"
+    if size > 0 { fetched.push(file) }
+    total += size
+    if action == "patch" {
+      expect size < wanted[piece].size
+      write_file("piece", held[piece])
+      expect run_command("apply piece up/{file} -o piece") == CommandResult {}
+      held[piece] = bytes_of("piece")
+    } else if action == "download" {
+      if held.get(piece) is some(before) {
+        expect patch_file.make(before, wanted[piece]) is some(patch) and patch.size >= size
+      }
+
+      held[piece] = bytes_of("up/{file}")
+    } else if action == "delete" {
+      _ = held.swap_remove(piece)
+    }
+  }
+
+  expect held == wanted
+  if fetched.is_empty() { fetched.push("nothing") }
+  "{device} {changed_on(device)} {(total + 999) / 1000} {fetched.join(" ")}"
+}
+
+test "a device that follows its rows has its new files, and the report agrees with resolve" (
+  variants: List<SampleVariant>,
+  edits: List<SampleVariant>,
+  adds_a_resource: Bool,
+  steady: SampleDevice,
+  old_others: [SampleDevice?; 2],
+  new_others: [SampleDevice?; 2]?,
+  is_rollback: Bool,
+) with scenarios {
+  var tables = [table_of(variants), table_of(edits + variants)]
+  if adds_a_resource { tables[1].names[9] = "r9" }
+  if is_rollback { tables.reverse() }
+  old_list = [some(steady)].list() + old_others
+  new_list = [some(steady)].list() + (new_others else old_others)
+  with_tool(() => {
+    split_into("old", tables[0], old_list)
+    split_into("new", tables[1], new_list)
+    ran = run_command("update old new -o up")
+    var lines: List<Text> = ["DEVICE CHANGED KB DOWNLOADS"], warnings = ""
+    for at in 0..3 {
+      if new_list[at] is not none {
+        lines.push(follow_rows("d{at}"))
+      } else if old_list[at] is not none {
+        warnings.add("ressplit: warning: d{at} is no longer listed\n")
+      }
+    }
+
+    expect ran.exit_code == 0 and ran.stderr == warnings
+    expect ran.stdout.lines().map(line => line.words().list().join(" ")) == lines
   })
 }
