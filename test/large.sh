@@ -1,5 +1,6 @@
 #!/bin/sh
-# Splits a table that's far larger than a real app's, and follows very long chains of references.
+# Splits and updates a table that's far larger than a real app's, and follows very long chains of
+# references.
 set -eu
 
 # 20,000 resources in 40 languages or 4 densities, and 10,000 devices of 400 kinds.
@@ -46,6 +47,30 @@ for name in d0 d4321 d9999; do
   bytes=$(cat $files | wc -c)
   tr -d , < report | grep -q "^$name  *$((bytes))  *$(((100 * bytes + whole - 1) / whole))% "
 done
+
+# The next release changes a letter of one translation, and adds a label at the top.
+{
+  printf '0x10000 extra\ndefault = "Extra"\n'
+  sed 's/"Label 0 in language 1"/"label 0 in language 1"/' large.txt
+} > next.txt
+
+"$PROGRAM" compile next.txt -o next.rtb
+"$PROGRAM" split next.rtb devices.txt -o next > report 2> errors
+"$PROGRAM" update pieces next -o up > report
+[ "$(grep -c '^d[0-9]*  *1  *1  base.patch ' report)" = 9750 ]
+[ "$(grep -c '^d[0-9]*  *2  *1  base.patch .*ab.patch' report)" = 250 ]
+
+# The folder has just the files that are fetched, at the listed sizes.
+awk -F, 'NR > 1 { print $4, "up/" $3 }' up/updates.csv | sort -u > listed
+wc -c up/* | awk '$2 != "total" && $2 != "up/updates.csv" { print $1, $2 }' | sort | cmp - listed
+
+for patch in up/*.patch; do
+  piece=$(basename "$patch" .patch).rtb
+  "$PROGRAM" apply "pieces/$piece" "$patch" -o "pieces/$piece"
+done
+
+cp next/downloads.csv pieces/
+diff -r pieces next
 
 # One chain of 200,000 references, which ends in English and is a cycle in French.
 awk 'BEGIN {
