@@ -15,7 +15,7 @@ import ./release { Fault, Release }
 import ./report
 import ./resolve { has_every_value }
 import ./shipment { Shipment, ship }
-import ./soundness { Flaw, is_sound }
+import ./soundness { Flaw, are_sound_names, is_sound }
 import ./source
 import ./table_file { TableFile }
 import ./update { Update, plan, updates_name }
@@ -161,6 +161,7 @@ fn resolve_files(files: Files, qualifiers: Str) {
 
 fn update_devices(old_folder: cli.File, new_folder: cli.File, out: cli.File?) {
   // Nothing is saved or reported unless there's a plan, so never if a number has changed.
+  claim before plan(_, next) { are_sound_names(next.names()) }
   claim before save_update(_, saved) {
     any plan(_, _) returned planned { identical(saved, planned) }
   }

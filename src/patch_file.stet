@@ -23,10 +23,16 @@ pub table Unusable | message: Str {
   for_another_file | "this patch was made from another file, or has already been applied"
 }
 
+pub spec fn turns(patch: [u8], before: [u8], after: [u8]) -> Bool {
+  opaque
+
+  apply(patch, before) returns patched and patched == after
+}
+
 // Returns none if no patch gives these very bytes, as for a piece that another program wrote in its
 // own way.
 pub fn make(before: [u8], after: [u8]) -> List<u8>? {
-  claim if result is some(patch) { apply(patch, before) returns patched and patched == after }
+  claim if result is some(patch) { turns(patch, before, after) }
 
   patch = try propose(before, after)
   patched = apply(patch, before) catch _ { return none }

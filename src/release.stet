@@ -1,10 +1,11 @@
 // A folder that `split` saved, once it's been read back and checked.
-import ./bundle { file_name, list_name }
+import ./bundle { file_name, list_name, pieces_never_share_a_name }
 import ./config { Device }
 import ./download_list { Download }
 import ./install { Misfit, install_files }
 import ./resources { Id, Table }
-import ./soundness { Flaw }
+import ./soundness { Flaw, are_sound_names }
+import ./split { base }
 import ./table_file { TableFile, Unreadable, load, reads_as }
 
 const base_name = "base.rtb"
@@ -22,11 +23,21 @@ pub type Release {
     every name in holder.files { @pieces.has(name) }
   }
 
+  claim every name, _ in @pieces { name.ends_with(".rtb") }
+  claim @pieces.has(base_name)
+
+// The bytes of a piece, if the release gives it to this device.
+pub spec fn Release.file_for(self, device_name: Str, name: Str) -> List<u8>? {
+  holder = try @holders.get(device_name)
+  if holder.files.has(name) { @pieces.get(name)?.contents } else { none }
+}
+
 // What's wrong with a folder, and in which file, if it's in just one.
 pub data Fault { file: Text?, message: Text }
 
 // `files` has the contents of each piece that the rows name.
 pub fn Release.new(rows: [Download], take files: Map<Text, List<u8>>) -> Release {
+  claim if succeeds { are_sound_names(result.names()) }
   claim if succeeds {
     every name, piece in result.pieces {
       (old files).get(name) == piece.contents and reads_as(piece.contents, piece.file)
@@ -34,10 +45,29 @@ pub fn Release.new(rows: [Download], take files: Map<Text, List<u8>>) -> Release
   }
 
   var pieces = Map<Text, Piece>()
-  for name, contents in take files { pieces[name] = load_piece(name, contents) }
+  for name, contents in take files {
+    invariant if pieces.get(base_name) is some(piece) {
+      are_sound_names(piece.file.resources.names)
+    }
+
+    pieces[name] = load_piece(name, contents)
+  }
+
+  assemble(rows, pieces)
+}
+
+// This is apart from loading, since a type's claims may not rest on those of `load`.
+fn assemble(rows: [Download], take pieces: Map<Text, Piece>) -> Release {
+  require not rows.is_empty(), pieces.all((name, _) => name.ends_with(".rtb"))
+  claim if succeeds { identical(result.pieces, old pieces) }
 
   var holders = Map<Text, Holder>()
-  for row in rows {
+  for at, row in rows {
+    invariant at == 0 or holders.has(rows[0].listed.name)
+    invariant every _, holder in holders {
+      every name in holder.files { pieces.has(name) }
+    }
+
     size = pieces[row.file].contents.size
     if size != row.bytes {
       fail Fault {
@@ -65,6 +95,12 @@ pub fn Release.new(rows: [Download], take files: Map<Text, List<u8>>) -> Release
 }
 
 fn load_piece(name: Str, take contents: List<u8>) -> Piece {
+  claim if succeeds {
+    result.contents == old contents and reads_as(result.contents, result.file)
+  }
+
+  claim if succeeds and name == base_name { are_sound_names(result.file.resources.names) }
+
   file = load(contents) catch e {
     message: Text = match e {
       Unreadable(reason) => reason.message
@@ -76,6 +112,10 @@ fn load_piece(name: Str, take contents: List<u8>) -> Piece {
 
   if file.tag.map(tag => file_name(tag.key)) != name {
     fail Fault { file: name, message: "this isn't the piece that its name says" }
+  }
+
+  if file.tag is some(tag) {
+    proof pieces_never_share_a_name(tag.key, base)
   }
 
   Piece { contents, file }
