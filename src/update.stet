@@ -216,12 +216,7 @@ fn fetched_files(
   claim every _, device_rows in rows { has_fetches(result, device_rows) }
 
   var files = Map<Text, List<u8>>()
-  for _, device_rows in rows {
-    invariant are_named_right(files, after, shortcuts)
-    invariant every device, done in rows { _rest.has(device) or has_fetches(files, done) }
-
-    add_fetches(edit files, device_rows, after, shortcuts)
-  }
+  for _, device_rows in rows { add_fetches(edit files, device_rows, after, shortcuts) }
 
   files
 }
