@@ -1,7 +1,13 @@
 # Notes
 
 ## Open questions
-None.
+- **May `split` save a piece's variants in a fixed order?** Today the order depends on where each set
+  of qualifiers first appears in the source, so one label added at the top can reshuffle a piece, and
+  a patch has to say how. That usually costs under 1,000 bytes. But with many regional variants that
+  only some labels have, it can break the limit of 4,000: the worst found was 5,300, with 21 Spanish
+  regions. It can't happen while every label has a default and the first label lists that first. A
+  fixed order would end it for new splits, but could change the sizes that `split` reports, which the
+  ticket rules out.
 
 ## Rules that must always hold
 1. Every listed device gets the same value for every resource from the files that downloads.csv
@@ -66,13 +72,18 @@ None.
   the kind of value that the resource has.
 - `dump` and `resolve` print a string's control characters and direction marks as escapes.
 - The report's percentages are rounded up, and its sizes are those of the uncompressed files.
-- `update` matches devices by name, even if their qualifiers changed. A piece is kept if OLD gave the
-  device the same bytes, else patched if OLD gave it that piece and the patch is smaller than the new
-  piece, and else downloaded. One that only OLD gave it is deleted.
 - With the same device list, 20 labels changed, added or removed anywhere among 5,000 cost a device
-  under 4,000 bytes beyond their new names and text.
+  under 4,000 bytes beyond their new names and text, but see the open question.
 - `update` exits with 2 if a download list or a piece that it names can't be read. It exits with 1 for
-  a changed number or name, a malformed list, a piece that's damaged or isn't as listed, a folder that
-  mixes splits, or files that `resolve` would refuse. It then prints no report and saves nothing.
-- `apply` writes the new piece whole or not at all. It exits with 1 and writes nothing if the patch is
-  damaged or was made from another file.
+  a malformed list, a piece that's damaged or isn't as listed, a folder that mixes splits, or files
+  that `resolve` would refuse. It then prints no report and saves nothing. It checks OLD, then NEW,
+  then the numbers, and the output folder last. Other files and missing values don't stop it.
+- A download list is malformed if `split` couldn't have written its rows: if there are none, a file
+  isn't named as a piece is, or a device has a file twice, two sets of qualifiers or rows that aren't
+  together.
+- The rows of updates.csv follow NEW's download list, and a device's deletions come after its other
+  rows, in OLD's order. `bytes` is 0 for `keep` and `delete`.
+- CHANGED and KB have commas from 1,000 up, as the figures in `split`'s report do.
+- A new piece that's valid, but isn't laid out as `split` writes it, is downloaded and never patched.
+- A patch needn't resist tampering, any more than a piece. `apply` replaces an existing output file,
+  even its own patch.
