@@ -5,7 +5,7 @@
   of qualifiers first appears in the source, so one label added at the top can reshuffle a piece, and
   a patch has to say how. That usually costs under 1,000 bytes. But with many regional variants that
   only some labels have, it can break the limit of 4,000: the worst found was 5,300, with 21 Spanish
-  regions. It can't happen while every label has a default and the first label lists that first. A
+  regions. It can't happen while every resource has a default and lists it first. A
   fixed order would end it for new splits, but could change the sizes that `split` reports, which the
   ticket rules out.
 
