@@ -1,13 +1,12 @@
 # Notes
 
 ## Open questions
-- **May `split` save a piece's variants in a fixed order?** Today the order depends on where each set
-  of qualifiers first appears in the source, so one label added at the top can reshuffle a piece, and
-  a patch has to say how. That usually costs under 1,000 bytes. But with many regional variants that
-  only some labels have, it can break the limit of 4,000: the worst found was 5,300, with 21 Spanish
-  regions. It can't happen while every resource has a default and lists it first. A
-  fixed order would end it for new splits, but could change the sizes that `split` reports, which the
-  ticket rules out.
+- **Is it right that `update` needs `names.csv` when names are hidden?** The ticket doesn't mention
+  `update`, but hidden names always agree with their numbers, so rule 10 can only be kept from the
+  real ones. A folder that has lost its `names.csv` is therefore refused. It can't be told from a
+  split without `--hide-names` of a table in which every real name is already `r` and its number, so
+  that's refused too, though it used to pass. Splitting it with the option gives the same pieces and
+  the list.
 
 ## Rules that must always hold
 1. Every listed device gets the same value for every resource from the files that downloads.csv
@@ -26,6 +25,10 @@
 9. A device that has its OLD files and follows its rows in updates.csv ends with exactly its NEW
    files, byte for byte.
 10. `update` never succeeds if a name's number, or a number's name, differs between the two releases.
+    That goes by the real names, even if they're hidden.
+11. With `--hide-names`, a resource's name in a piece depends on its number alone.
+12. Each listed device downloads the same variants, under the same numbers, with `--hide-names` as
+    without it.
 
 ## Other rules that a user would notice
 - A device "could select" a variant only if that variant wins there, so one that fits but always
@@ -62,6 +65,8 @@
 - Pieces that were split before `419` fit its countries still load, but lack the variants for `419`
   that were dropped then, so split the table again. `resolve` can't tell them from new pieces of the
   same table and list.
+- A split has the same id with `--hide-names` as without it, so `resolve` takes pieces from both
+  together. Given both bases, it shows the later one's names.
 - `compile` refuses a repeated number, name or variant, a reference to an unknown name, and an
   escape for half a character, such as a lone `\ud83d`. It replaces an existing output file, unless
   that's its source.
@@ -73,7 +78,8 @@
 - `dump` and `resolve` print a string's control characters and direction marks as escapes.
 - The report's percentages are rounded up, and its sizes are those of the uncompressed files.
 - With the same device list, 20 labels changed, added or removed anywhere among 5,000 cost a device
-  under 4,000 bytes beyond their new names and text, but see the open question.
+  under 4,000 bytes beyond their new names and text, except in the case that README.md gives, which
+  the owner accepts. A piece's order follows the source, and isn't to be fixed.
 - `update` exits with 2 if a download list or a piece that it names can't be read. It exits with 1 for
   a malformed list, a piece that's damaged or isn't as listed, a folder that mixes splits, or files
   that `resolve` would refuse. It then prints no report and saves nothing. It checks OLD, then NEW,
@@ -81,6 +87,11 @@
 - A download list is malformed if `split` couldn't have written its rows: if there are none, a file
   isn't named as a piece is, or a device has a file twice, two sets of qualifiers or rows that aren't
   together.
+- `update` reads a folder's `names.csv` only if the base has resources, and each is named `r` and its
+  number. It exits with 2 if the list is there but can't be read, and with 1 unless it has the
+  heading and then a row for each of the base's numbers, in order, with a valid name of its own.
+  Without the list it compares the base's names, and exits with 1 even if they agree. It can't tell
+  if the list is from another release that has the same numbers.
 - The rows of updates.csv follow NEW's download list, and a device's deletions come after its other
   rows, in OLD's order. `bytes` is 0 for `keep` and `delete`.
 - CHANGED and KB have commas from 1,000 up, as the figures in `split`'s report do.
