@@ -6,6 +6,7 @@ import system
 import ./bundle { list_name, split_id_of }
 import ./devices { Listed }
 import ./download_list { csv_text }
+import ./hidden_names { hide }
 import ./install { Misfit, install, install_files }
 import ./lines { LineError }
 import ./listing
@@ -46,6 +47,7 @@ data CompileOptions {
 data SplitOptions {
   out: cli.File?,       // a new folder for the pieces. Without it, nothing is written
   allow_missing: Bool,  // only warn if a listed device has no value for some resource
+  hide_names: Bool,     // name each resource in the base by its number, as in r7f010001
 }
 
 data ResolveOptions {
@@ -126,11 +128,12 @@ fn split_table(whole_file: cli.File, list_file: cli.File, options: SplitOptions)
   claim never uses Stdout except [print]
 
   contents = read_bytes(whole_file)
-  TableFile { tag, resources: whole } = load_table(whole_file, contents)
-  if tag is not none {
+  loaded = load_table(whole_file, contents)
+  if loaded.tag is not none {
     fail invalid(whole_file, "this is a piece, and not a whole table")
   }
 
+  var whole = take loaded.resources
   listed = read_devices(list_file)
   targets = listed.map(entry => entry.device)
 
@@ -140,11 +143,15 @@ fn split_table(whole_file: cli.File, list_file: cli.File, options: SplitOptions)
     fail Failure { trouble: :invalid_input, message: "--allow-missing splits anyway" }
   }
 
+  // The warnings keep the real names, so they're made first.
+  unlisted = report.unlisted_warning(whole)
+  if options.hide_names { whole.names = hide(whole.names) }
+
   shipment = ship(whole, listed, split_id_of(contents, targets))
   if options.out is some(folder) { save_shipment(folder, shipment) }
   print(report.summary(whole, contents.size, listed, shipment.bundle))
   for warning in missing { warn(warning) }
-  if report.unlisted_warning(whole) is some(warning) { warn(warning) }
+  if unlisted is some(warning) { warn(warning) }
 }
 
 fn resolve_files(files: Files, qualifiers: Str) {

@@ -909,3 +909,138 @@ test "a device that follows its rows has its new files, and the report agrees wi
     expect ran.stdout.lines().map(line => line.words().list().join(" ")) == lines
   })
 }
+
+// ## Hidden names
+
+const secret_source = """
+  0x7f010001 label/pay
+    default = "Pay"
+    fr = "Payer"
+    de = "Zahlen"
+  0x7f010002 label/crypto_wallet_launch
+    default = @label/pay
+  0x7f01000a label/fraud_warning
+    default = "We will never ask for your PIN or password by phone, text or email. If someone does, hang up and call the number on the back of your card."
+    de = "Wir fragen Sie niemals per Telefon, SMS oder E-Mail nach Ihrer PIN oder Ihrem Passwort. Legen Sie auf und rufen Sie die Nummer auf Ihrer Karte an."
+    fr = "Nous ne vous demanderons jamais votre code secret par téléphone, SMS ou courriel. Si cela arrive, raccrochez et appelez le numéro au dos de votre carte."
+  0x2 label/debug_hint
+    default = "label/pay"
+  0x7f020001 icon/premium_metal_card
+    xhdpi = icon "res/drawable-xhdpi/contactless_debit_card_front_with_chip_and_hologram.png"
+  0x7f020002 icon/branch_finder
+    default = icon "res/drawable/nearest_branch_map_marker.png"
+    xhdpi = icon "res/drawable-xhdpi/nearest_branch_map_marker_with_opening_hours.png"
+  """
+
+const hidden_report = """
+  The whole table has 6 resources and 11 variants in 1,008 bytes.
+
+  PIECE      VARIANTS  BYTES
+  base.rtb          5    393
+  fr.rtb            2    267
+  xhdpi.rtb         2    231
+
+  DEVICE        BYTES  OF WHOLE  DOWNLOADS
+  London phone    624       62%  base.rtb xhdpi.rtb
+  Paris phone     891       89%  base.rtb fr.rtb xhdpi.rtb
+
+  DROPPED  VARIANTS
+  de              2
+  """
+
+const named_report = """
+  The whole table has 6 resources and 11 variants in 1,008 bytes.
+
+  PIECE      VARIANTS  BYTES
+  base.rtb          5    451
+  fr.rtb            2    267
+  xhdpi.rtb         2    231
+
+  DEVICE        BYTES  OF WHOLE  DOWNLOADS
+  London phone    682       68%  base.rtb xhdpi.rtb
+  Paris phone     949       95%  base.rtb fr.rtb xhdpi.rtb
+
+  DROPPED  VARIANTS
+  de              2
+  """
+
+const hidden_base = """
+  0x00000002 r00000002
+    default = "label/pay"
+  0x7f010001 r7f010001
+    default = "Pay"
+  0x7f010002 r7f010002
+    default = @r7f010001
+  0x7f01000a r7f01000a
+    default = "We will never ask for your PIN or password by phone, text or email. If someone does, hang up and call the number on the back of your card."
+  0x7f020001 r7f020001
+  0x7f020002 r7f020002
+    default = icon "res/drawable/nearest_branch_map_marker.png"
+  """
+
+// Runs a test's commands on a machine that has `secret_source`, compiled as v1.rtb.
+fn with_secrets(scene: fn()) {
+  with_tool(() => {
+    write_file("v1.txt", secret_source)
+    write_file("phones.txt", "London phone = en-GB-xhdpi\nParis phone = fr-FR-xhdpi\n")
+    expect run_command("compile v1.txt -o v1.rtb") == CommandResult {}
+    scene()
+  })
+}
+
+test "split --hide-names reports a smaller base, and warns by the real names" with scenarios {
+  out = each("", " -o old")
+  (option, report) = each((" --hide-names", hidden_report), ("", named_report))
+  with_secrets(() => {
+    expect run_command("split v1.rtb phones.txt{option}{out}") == CommandResult {
+      stdout: "{report}\n",
+      stderr: unlisted_line("no value for 1 resource, starting with icon/premium_metal_card"),
+    }
+  })
+}
+
+test "dump and resolve show hidden names, and a value that spells a name stays" with scenarios {
+  with_secrets(() => {
+    expect run_command("split v1.rtb phones.txt --hide-names -o old").exit_code == 0
+    expect run_command("dump old/base.rtb") == printed([hidden_base])
+    expect run_command("resolve -d fr-FR-xhdpi old/base.rtb old/fr.rtb old/xhdpi.rtb") == printed([
+      `0x00000002 r00000002 = "label/pay"`,
+      `0x7f010001 r7f010001 = "Payer"`,
+      `0x7f010002 r7f010002 = "Payer"`,
+      `0x7f01000a r7f01000a = "Nous ne vous demanderons jamais votre code secret par téléphone, SMS ou courriel. Si cela arrive, raccrochez et appelez le numéro au dos de votre carte."`,
+      `0x7f020001 r7f020001 = icon "res/drawable-xhdpi/contactless_debit_card_front_with_chip_and_hologram.png"`,
+      `0x7f020002 r7f020002 = icon "res/drawable-xhdpi/nearest_branch_map_marker_with_opening_hours.png"`,
+    ])
+  })
+}
+
+test "split --hide-names refuses a missing value by its real name" with scenarios {
+  with_regional_table(() => {
+    ran = run_command("split t.rtb mixed.txt --hide-names -o out")
+    expect ran.exit_code == 1 and ran.stderr.contains(lacks_terms)
+    expect ran == run_command("split t.rtb mixed.txt -o out")
+  })
+}
+
+test "hiding changes the base's names and its size in the lists, and nothing else" (
+  variants: List<SampleVariant>,
+  samples: DeviceList,
+) with scenarios {
+  expected = Expected { whole: table_of(variants), devices: samples.map(sample => sample.device()) }
+  with_tool(() => {
+    write_file("t.rtb", table_file.encode(none, expected.whole))
+    write_file("d.txt", expected.device_list())
+    expect run_command("split t.rtb d.txt -o named --allow-missing").exit_code == 0
+    ran = run_command("split t.rtb d.txt -o out --allow-missing --hide-names")
+    expect ran.exit_code == 0 and ran.stderr == expected.warnings()
+    sizes = Map.of(expected.pieces(), name => (name, size_of("out/{name}")))
+    expect ran.stdout.lines().map(line => line.words().list().join(" "))
+      == expected.report(size_of("t.rtb"), sizes)
+    expect read_file("out/downloads.csv") == expected.download_list(sizes)
+    for name in expected.pieces()[1..] { expect bytes_of("out/{name}") == bytes_of("named/{name}") }
+
+    var base = table_file.load(bytes_of("named/base.rtb"))
+    for id in 0..4 { base.resources.names[Id(id)] = "r0000000{id}" }
+    expect bytes_of("out/base.rtb") == table_file.encode(base.tag, base.resources)
+  })
+}
