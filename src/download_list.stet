@@ -69,7 +69,7 @@ pub fn csv_text(rows: [Download]) -> Text {
 }
 
 pub fn write_csv(rows: [List<Text>]) -> Text {
-  proved require every row in rows { row.size == 4 }
+  proved require every row in rows { row.size >= 2 }
   claim csv.rows(result, ',') == rows
 
   var out = csv.Writer.for_programs(',', line_ending: :lf)

@@ -10,11 +10,13 @@ import ./hidden_names { hide }
 import ./install { Misfit, install, install_files }
 import ./lines { LineError }
 import ./listing
+import ./name_list { name_list_name }
 import ./patch_file
 import ./qualifiers { parse_device }
 import ./release { Fault, Release }
 import ./report
 import ./resolve { has_every_value }
+import ./resources { Id }
 import ./shipment { Shipment, ship }
 import ./soundness { Flaw, are_sound_names, is_sound }
 import ./source
@@ -118,7 +120,7 @@ fn split_table(whole_file: cli.File, list_file: cli.File, options: SplitOptions)
     options.allow_missing or every entry in listed { has_every_value(whole, entry.device) }
   }
 
-  claim before save_shipment(_, saved) {
+  claim before save_shipment(_, saved, _) {
     any ship(_, _, _) returned shipped { identical(saved, shipped) }
   }
 
@@ -145,10 +147,14 @@ fn split_table(whole_file: cli.File, list_file: cli.File, options: SplitOptions)
 
   // The warnings keep the real names, so they're made first.
   unlisted = report.unlisted_warning(whole)
-  if options.hide_names { whole.names = hide(whole.names) }
+  var real_names: Map<Id, Text>? = none
+  if options.hide_names {
+    hidden = hide(whole.names)
+    real_names = replace(edit whole.names, hidden)
+  }
 
   shipment = ship(whole, listed, split_id_of(contents, targets))
-  if options.out is some(folder) { save_shipment(folder, shipment) }
+  if options.out is some(folder) { save_shipment(folder, shipment, real_names) }
   print(report.summary(whole, contents.size, listed, shipment.bundle))
   for warning in missing { warn(warning) }
   if unlisted is some(warning) { warn(warning) }
@@ -252,16 +258,18 @@ fn read_release(folder: cli.File) -> Release {
   }
 }
 
-fn save_shipment(folder: cli.File, shipment: Shipment) {
-  save_folder(folder, shipment.bundle.files, list_name, csv_text(shipment.rows))
+fn save_shipment(folder: cli.File, shipment: Shipment, real_names: Map<Id, Text>?) {
+  var lists: List<(Str, Text)> = [(list_name, csv_text(shipment.rows))]
+  if real_names is some(names) { lists.push((name_list_name, name_list.csv_text(names))) }
+  save_folder(folder, shipment.bundle.files, lists)
 }
 
 fn save_update(folder: cli.File, planned: Update) {
-  save_folder(folder, planned.files, updates_name, planned.csv_text())
+  save_folder(folder, planned.files, [(updates_name, planned.csv_text())])
 }
 
 // The folder has to be new or empty, so that no file of an earlier run is left among these.
-fn save_folder(folder: cli.File, files: Map<Text, List<u8>>, csv_name: Str, csv: Str) {
+fn save_folder(folder: cli.File, files: Map<Text, List<u8>>, lists: [(Str, Text)]) {
   options = system.TreeOptions {
     max_total_bytes: system.no_limit,
     max_entries: system.no_limit,
@@ -271,7 +279,7 @@ fn save_folder(folder: cli.File, files: Map<Text, List<u8>>, csv_name: Str, csv:
 
   file_trees.save_tree_with(folder.path(), options, (edit tree) => {
     for name, contents in files { tree.add_file(name, add => add(contents)) }
-    tree.add_file(csv_name, add => add(csv))
+    for (name, csv) in lists { tree.add_file(name, add => add(csv)) }
   }) catch e {
     fail cant_write("{folder.text()}: {e}")
   }

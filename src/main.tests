@@ -1014,11 +1014,38 @@ test "dump and resolve show hidden names, and a value that spells a name stays" 
   })
 }
 
+test "names.csv has the real names, and is only saved if they're hidden" with scenarios {
+  with_secrets(() => {
+    expect run_command("split v1.rtb phones.txt --hide-names -o hidden").exit_code == 0
+    expect read_file("hidden/names.csv")?.lines() == [
+      "number,name",
+      "0x00000002,label/debug_hint",
+      "0x7f010001,label/pay",
+      "0x7f010002,label/crypto_wallet_launch",
+      "0x7f01000a,label/fraud_warning",
+      "0x7f020001,icon/premium_metal_card",
+      "0x7f020002,icon/branch_finder",
+    ]
+
+    expect run_command("split v1.rtb phones.txt -o named").exit_code == 0
+    expect read_file("named/names.csv") is none
+  })
+}
+
+test "whatever fails, hidden pieces and their names are saved together or not at all"
+    with scenarios {
+  with_secrets(() => {
+    check_all_or_nothing("split v1.rtb phones.txt --hide-names -o out", reads: [
+      "dump out/base.rtb",
+    ])
+  })
+}
+
 test "split --hide-names refuses a missing value by its real name" with scenarios {
   with_regional_table(() => {
     ran = run_command("split t.rtb mixed.txt --hide-names -o out")
     expect ran.exit_code == 1 and ran.stderr.contains(lacks_terms)
-    expect ran == run_command("split t.rtb mixed.txt -o out")
+    expect ran == run_command("split t.rtb mixed.txt -o out") and read_file("out/names.csv") is none
   })
 }
 
