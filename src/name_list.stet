@@ -1,7 +1,10 @@
 // names.csv, which keeps the real names of a split that hides them. No device downloads it.
+import csv
 import ./download_list { write_csv }
+import ./lines { Line, LineError }
 import ./listing { id_text }
 import ./resources { Id }
+import ./soundness { are_sound_names, is_name }
 
 pub const name_list_name = "names.csv"
 
@@ -10,3 +13,42 @@ pub fn csv_text(names: Map<Id, Text>) -> Text {
   for id in names.keys().sorted() { cells.push([id_text(id), names[id]]) }
   write_csv(cells)
 }
+
+// Reads a list back, and refuses one that `split` couldn't have written for these numbers.
+pub fn parse(text: Str, ids: [Id]) -> Map<Id, Text> {
+  claim if succeeds { are_sound_names(result) }
+
+  parse_rows(text, ids) catch csv.ParseError(e) {
+    fail LineError { number: e.line, message: "{e.kind.message()}" }
+  }
+}
+
+fn parse_rows(text: Str, ids: [Id]) -> Map<Id, Text> {
+  var reader = csv.reader(text, ',')
+  if not reader.next() or reader.row != ["number", "name"] {
+    fail LineError { number: 1, message: "expected number,name" }
+  }
+
+  var names = Map<Id, Text>(), taken = Set<Text>()
+  for id in ids.sorted() {
+    previous = reader.line
+    if not reader.next() {
+      fail LineError { number: previous + 1, message: expected(id) }
+    }
+
+    line = Line { number: reader.line, text: "" }
+    [number, name] = reader.row else fail line.error(expected(id))
+    if number != id_text(id) or not is_name(name) { fail line.error(expected(id)) }
+    if taken.has(name) { fail line.error("there's already a resource named {name}") }
+    taken.add(name)
+    names[id] = name
+  }
+
+  if reader.next() {
+    fail LineError { number: reader.line, message: "the base has no more resources" }
+  }
+
+  names
+}
+
+fn expected(id: Id) -> Text { "expected {id_text(id)} and its name" }
