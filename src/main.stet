@@ -192,6 +192,8 @@ fn update_devices(old_folder: cli.File, new_folder: cli.File, out: cli.File?) {
     fail Failure { trouble: :invalid_input, message: e.lines[last] }
   }
 
+  check_has_real_names(old_folder, before)
+  check_has_real_names(new_folder, after)
   if out is some(folder) { save_update(folder, planned) }
   print(update_report.summary(before, after, planned))
   for warning in update_report.warnings(before, after) { warn(warning) }
@@ -252,9 +254,38 @@ fn read_release(folder: cli.File) -> Release {
     if not files.has(row.file) { files[row.file] = read_path("{folder.path()}/{row.file}") }
   }
 
-  Release(rows, files) catch Fault(fault) {
+  var release = Release(rows, files) catch Fault(fault) {
     name = fault.file else fail invalid(folder, fault.message)
     fail invalid_in(folder, name, fault.message)
+  }
+
+  if release.lacks_real_names()
+      and read_name_list(folder, release.shown_names().keys()) is some(names) {
+    release.set_real_names(names)
+  }
+
+  release
+}
+
+fn read_name_list(folder: cli.File, ids: [Id]) -> Map<Id, Text>? {
+  contents = io.read("{folder.path()}/{name_list_name}") catch e {
+    if e.reason is :missing { return none }
+    fail Failure { trouble: :cant_read, message: "{e}" }
+  }
+
+  text = contents.into_text() else fail invalid_in(folder, name_list_name, "this isn't UTF-8 text")
+  name_list.parse(text, ids) catch e {
+    fail invalid_in(folder, name_list_name, "line {e.number}: {e.message}")
+  }
+}
+
+// Hidden names always agree with their numbers, so comparing them shows nothing.
+fn check_has_real_names(folder: cli.File, release: Release) {
+  if release.lacks_real_names() {
+    fail invalid(
+      folder,
+      "the names are hidden, so numbers can't be checked without {name_list_name}",
+    )
   }
 }
 

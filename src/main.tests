@@ -1071,3 +1071,109 @@ test "hiding changes the base's names and its size in the lists, and nothing els
     expect bytes_of("out/base.rtb") == table_file.encode(base.tag, base.resources)
   })
 }
+
+const next_hidden_report = """
+  The whole table has 7 resources and 12 variants in 1,066 bytes.
+
+  PIECE      VARIANTS  BYTES
+  base.rtb          6    423
+  fr.rtb            2    278
+  xhdpi.rtb         2    231
+
+  DEVICE        BYTES  OF WHOLE  DOWNLOADS
+  London phone    654       62%  base.rtb xhdpi.rtb
+  Paris phone     932       88%  base.rtb fr.rtb xhdpi.rtb
+
+  DROPPED  VARIANTS
+  de              2
+  """
+
+const hidden_update = """
+  DEVICE        CHANGED  KB  DOWNLOADS
+  London phone        1   1  base.patch xhdpi.patch
+  Paris phone         3   1  base.patch fr.patch xhdpi.patch
+  """
+
+test "update patches one hidden release to the next, and saves no list of names" with scenarios {
+  with_secrets(() => {
+    added = "\n0x7f01000b label/joint_account_pilot\n  default = \"Share\"\n"
+    write_file("v2.txt", secret_source.replace(`"Payer"`, `"Payer maintenant"`) + added)
+    expect run_command("compile v2.txt -o v2.rtb") == CommandResult {}
+    expect run_command("split v1.rtb phones.txt --hide-names -o old").exit_code == 0
+    expect run_command("split v2.rtb phones.txt -o new --hide-names").stdout
+      == "{next_hidden_report}\n"
+    expect run_command("update old new -o up") == printed([hidden_update])
+    expect read_file("up/names.csv") is none
+    expect run_command("apply old/base.rtb up/base.patch -o base.rtb") == CommandResult {}
+    expect bytes_of("base.rtb") == bytes_of("new/base.rtb")
+  })
+}
+
+// Compiles a source and splits it into a folder, for the example's devices.
+fn release_into(folder: Str, text: Str, option: Str) {
+  write_file("t.txt", text)
+  expect run_command("compile t.txt -o t.rtb") == CommandResult {}
+  expect run_command("split t.rtb devices.txt --allow-missing -o {folder}{option}").exit_code == 0
+}
+
+test "update checks numbers by the real names, whichever release hides them" with scenarios {
+  (old_option, new_option) = (each("", " --hide-names"), each("", " --hide-names"))
+  with_tool(() => {
+    release_into("old", "0x1 label/pay\n0x2 label/title\n0x3 label/fee", old_option)
+    release_into("new", "0x5 label/pay\n0x2 label/send\n0x3 label/fee", new_option)
+    expect run_command("update old new -o up") == CommandResult {
+      exit_code: 1,
+      stderr: "ressplit: label/pay was 0x00000001 and is now 0x00000005\n"
+        + "ressplit: 0x00000002 was label/title and is now label/send\n",
+    }
+
+    expect read_file("up/updates.csv") is none
+  })
+}
+
+test "update refuses hidden names whose list is damaged, unreadable or missing" with scenarios {
+  with_tool(() => {
+    release_into("old", "0x1 a\n0x2 b", " --hide-names")
+    release_into("new", "0x1 b\n0x2 a", " --hide-names")
+    write_file("new/names.csv", "number,name\n0x00000001,a\n")
+    expect_new_is_refused(refusal(1, "new/names.csv: line 3: expected 0x00000002 and its name"))
+    write_file("new/names.csv", [0xff])
+    expect_new_is_refused(refusal(1, "new/names.csv: this isn't UTF-8 text"))
+
+    remove_file("new/names.csv")
+    expect run_command("update old new") == CommandResult {
+      exit_code: 1,
+      stderr: "ressplit: 0x00000001 was a and is now r00000001\n"
+        + "ressplit: 0x00000002 was b and is now r00000002\n",
+    }
+
+    remove_file("old/names.csv")
+    expect run_command("update old new -o up") == refusal(1, "old: {needs_names}")
+    expect read_file("up/updates.csv") is none
+
+    write_file("old/names.csv/x", "")
+    expect run_command("update old new") == refusal(2, `"old/names.csv": it's a folder`)
+  })
+}
+
+const needs_names = "the names are hidden, so numbers can't be checked without names.csv"
+
+test "a table whose real names all look hidden needs the option to be updated" with scenarios {
+  with_tool(() => {
+    release_into("old", "0x1 r00000001", " --hide-names")
+    release_into("new", "0x1 r00000001", "")
+    expect_new_is_refused(refusal(1, "new: {needs_names}"))
+    expect bytes_of("old/base.rtb") == bytes_of("new/base.rtb")
+    expect run_command("update old old").exit_code == 0
+  })
+}
+
+test "update ignores names.csv unless every name in the base looks hidden" with scenarios {
+  text = each("", "0x1 a", "0x1 r00000001\n0x2 b")
+  with_tool(() => {
+    release_into("old", text, "")
+    release_into("new", text, "")
+    write_file("new/names.csv", "not a list")
+    expect run_command("update old new").exit_code == 0
+  })
+}

@@ -2,6 +2,7 @@
 import ./bundle { file_name, list_name, pieces_never_share_a_name }
 import ./config { Device }
 import ./download_list { Download }
+import ./hidden_names { look_hidden }
 import ./install { Misfit, install_files }
 import ./resources { Id, Table }
 import ./soundness { Flaw, are_sound_names }
@@ -18,6 +19,7 @@ pub data Holder { device: Device, files: Set<Text> }
 pub type Release {
   pub readonly holders: Map<Text, Holder>,  // By the device's name, in the list's order.
   pub readonly pieces: Map<Text, Piece>,    // By the file's name.
+  listed_names: Map<Id, Text>? = none,      // From names.csv, if the base hides them.
 }
   claim every _, holder in @holders {
     every name in holder.files { @pieces.has(name) }
@@ -121,8 +123,19 @@ fn load_piece(name: Str, take contents: List<u8>) -> Piece {
   Piece { contents, file }
 }
 
-// Every resource's name, by its number.
-pub fn Release.names(self) -> read Map<Id, Text> { @pieces[base_name].file.resources.names }
+// Every resource's name as a device has it, by its number.
+pub fn Release.shown_names(self) -> read Map<Id, Text> { @pieces[base_name].file.resources.names }
+
+// Every resource's real name, unless the release lacks those.
+pub fn Release.names(self) -> read Map<Id, Text> {
+  if @listed_names is some(names) { names } else { @shown_names() }
+}
+
+pub fn Release.lacks_real_names(self) -> Bool {
+  @listed_names is none and look_hidden(@shown_names())
+}
+
+pub fn Release.set_real_names(edit self, take names: Map<Id, Text>) { @listed_names = names }
 
 // What a device has once it's installed its files.
 pub fn Release.installed(self, files: [Text]) -> Table {
