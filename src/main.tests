@@ -808,7 +808,7 @@ test "two updates into one folder don't mix their files" with scenarios {
 }
 
 // Splits a table into a folder, for the devices that aren't none. Each is named by its position.
-fn split_into(folder: Str, whole: Table, samples: [SampleDevice?]) {
+fn split_into(folder: Str, whole: Table, samples: [SampleDevice?], hides_names: Bool) {
   var list = ""
   for at, sample in samples {
     if sample is some(listed) { list.add("d{at} = {device_text(listed.device())}\n") }
@@ -816,7 +816,8 @@ fn split_into(folder: Str, whole: Table, samples: [SampleDevice?]) {
 
   write_file("t.rtb", table_file.encode(none, whole))
   write_file("d.txt", list)
-  expect run_command("split t.rtb d.txt -o {folder} --allow-missing").exit_code == 0
+  option = if hides_names { " --hide-names" } else { "" }
+  expect run_command("split t.rtb d.txt -o {folder} --allow-missing{option}").exit_code == 0
 }
 
 fn rows_of(path: Str, device: Str) -> List<List<Text>> {
@@ -886,6 +887,7 @@ test "a device that follows its rows has its new files, and the report agrees wi
   old_others: [SampleDevice?; 2],
   new_others: [SampleDevice?; 2]?,
   is_rollback: Bool,
+  hides_names: [Bool; 2],
 ) with scenarios {
   var tables = [table_of(variants), table_of(edits + variants)]
   if adds_a_resource { tables[1].names[9] = "r9" }
@@ -893,8 +895,8 @@ test "a device that follows its rows has its new files, and the report agrees wi
   old_list = [some(steady)].list() + old_others
   new_list = [some(steady)].list() + (new_others else old_others)
   with_tool(() => {
-    split_into("old", tables[0], old_list)
-    split_into("new", tables[1], new_list)
+    split_into("old", tables[0], old_list, hides_names[0])
+    split_into("new", tables[1], new_list, hides_names[1])
     ran = run_command("update old new -o up")
     var lines: List<Text> = ["DEVICE CHANGED KB DOWNLOADS"], warnings = ""
     for at in 0..3 {
@@ -1128,6 +1130,20 @@ test "update checks numbers by the real names, whichever release hides them" wit
     }
 
     expect read_file("up/updates.csv") is none
+  })
+}
+
+test "starting to hide names changes each line that shows one, and only the base" with scenarios {
+  // The last two keep their names, but one of them says that `a` is missing.
+  text = "0x1 a\n0x2 r00000002\ndefault = @a\n0x3 r00000003\nfr = #000000"
+  with_tool(() => {
+    release_into("old", text, "")
+    release_into("new", text, " --hide-names")
+    ran = run_command("update old new -o up")
+    expect ran.exit_code == 0
+      and ran.stdout.lines()[2].words().list()[..3] == ["Paris", "phone", "2"]
+    expect rows_of("up/updates.csv", "Paris phone")[1] == ["Paris phone", "keep", "fr.rtb", "0"]
+    _ = follow_rows("Paris phone")
   })
 }
 

@@ -35,6 +35,7 @@ fn changed_counts(before: Release, after: Release) -> Map<Text, Int> {
     groups.get_or_insert((held.files.keys(), holder.files.keys()), []).push(name)
   }
 
+  renamed = renamed_ids(before.shown_names(), after.shown_names())
   var counts = Map<Text, Int>()
   for (old_files, new_files), names in groups {
     old_table = before.installed(old_files)
@@ -43,7 +44,7 @@ fn changed_counts(before: Release, after: Release) -> Map<Text, Int> {
     for name in names {
       kind = (before.holders[name].device, after.holders[name].device)
       counts[name] = by_kind.get_or_insert_by(kind, () => {
-        count_changes(resolve(old_table, kind.0), resolve(new_table, kind.1))
+        count_changes(resolve(old_table, kind.0), resolve(new_table, kind.1), renamed)
       })
     }
   }
@@ -51,11 +52,20 @@ fn changed_counts(before: Release, after: Release) -> Map<Text, Int> {
   counts
 }
 
-// A number has the same name in both releases, so `resolve` prints the same line just when the
-// outcome is the same.
-fn count_changes(before: Map<Id, Outcome>, after: Map<Id, Outcome>) -> Int {
+// There are only any if one release hides its names and the other doesn't.
+fn renamed_ids(before: Map<Id, Text>, after: Map<Id, Text>) -> Set<Id> {
+  Set.of(before.keys().filter(id => after.get(id) is some(name) and name != before[id]))
+}
+
+// A line that `resolve` prints has the resource's name and its outcome, which names the resource
+// that's missing if there is one.
+fn count_changes(before: Map<Id, Outcome>, after: Map<Id, Outcome>, renamed: Set<Id>) -> Int {
   removed = before.count((id, _) => not after.has(id))
-  removed + after.count((id, outcome) => before.get(id) != outcome)
+  removed + after.count((id, outcome) => {
+    before.get(id) != outcome
+      or renamed.has(id)
+      or (outcome is :missing(lacking) and renamed.has(lacking))
+  })
 }
 
 pub fn warnings(before: Release, after: Release) -> List<Text> {
