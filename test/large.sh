@@ -48,6 +48,16 @@ for name in d0 d4321 d9999; do
   tr -d , < report | grep -q "^$name  *$((bytes))  *$(((100 * bytes + whole - 1) / whole))% "
 done
 
+# Hiding the names changes only the base, and names.csv gives them back.
+"$PROGRAM" split large.rtb devices.txt -o hidden --hide-names > report 2> hidden_errors
+cmp errors hidden_errors
+diff -r -x base.rtb -x downloads.csv -x names.csv pieces hidden
+awk 'BEGIN { print "number,name"; for (id = 0; id < 20000; id++) printf "0x%08x,r%d\n", id, id }' |
+  cmp - hidden/names.csv
+[ "$("$PROGRAM" dump hidden/base.rtb | grep -c '^0x\([0-9a-f]\{8\}\) r\1$')" = 20000 ]
+"$PROGRAM" update pieces hidden > report
+[ "$(grep -c '^d[0-9]*  *20,000  *[0-9]*  base.patch$' report)" = 10000 ]
+
 # The next release changes a letter of one translation, and adds a label at the top.
 {
   printf '0x10000 extra\ndefault = "Extra"\n'
