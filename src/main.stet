@@ -6,7 +6,7 @@ import system
 import ./bundle { list_name, split_id_of }
 import ./devices { Listed }
 import ./download_list { csv_text }
-import ./hidden_names { hide }
+import ./hidden_names { differ_only_in_names, hide, hides }
 import ./install { Misfit, install, install_files }
 import ./lines { LineError }
 import ./listing
@@ -117,7 +117,23 @@ fn compile(file: cli.File, out: cli.File) {
 fn split_table(whole_file: cli.File, list_file: cli.File, options: SplitOptions) {
   // Unless it's allowed, nothing is shipped that leaves a listed device without a value.
   claim before ship(whole, listed, _) {
-    options.allow_missing or every entry in listed { has_every_value(whole, entry.device) }
+    any load_table(_, _) returned given {
+      differ_only_in_names(whole, given.resources)
+        and (options.allow_missing
+          or every entry in listed { has_every_value(given.resources, entry.device) })
+    }
+  }
+
+  // What's shipped is the table that was given, with no real name if they're to be hidden.
+  claim before ship(whole, _, _) {
+    any load_table(_, _) returned given {
+      differ_only_in_names(whole, given.resources)
+        and if options.hide_names {
+          hides(whole.names, given.resources.names)
+        } else {
+          identical(whole.names, given.resources.names)
+        }
+    }
   }
 
   claim before save_shipment(_, saved, _) {
@@ -173,14 +189,23 @@ fn resolve_files(files: Files, qualifiers: Str) {
 }
 
 fn update_devices(old_folder: cli.File, new_folder: cli.File, out: cli.File?) {
-  // Nothing is saved or reported unless there's a plan, so never if a number has changed.
+  // Nothing is saved or reported unless there's a plan that compared the real names, so never if a
+  // number has changed.
   claim before plan(_, next) { are_sound_names(next.names()) }
   claim before save_update(_, saved) {
-    any plan(_, _) returned planned { identical(saved, planned) }
+    any plan(held, next) returned planned {
+      identical(saved, planned) and have_real_names(held, next)
+    }
   }
 
-  claim before print(_) { plan returned _ }
-  claim if succeeds { plan returned _ }
+  claim before print(_) {
+    any plan(held, next) returned _ { have_real_names(held, next) }
+  }
+
+  claim if succeeds {
+    any plan(held, next) returned _ { have_real_names(held, next) }
+  }
+
   claim never uses files except [files.read, save_update]
   claim never uses Stdout except [print]
 
@@ -197,6 +222,10 @@ fn update_devices(old_folder: cli.File, new_folder: cli.File, out: cli.File?) {
   if out is some(folder) { save_update(folder, planned) }
   print(update_report.summary(before, after, planned))
   for warning in update_report.warnings(before, after) { warn(warning) }
+}
+
+spec fn have_real_names(before: Release, after: Release) -> Bool {
+  not before.lacks_real_names() and not after.lacks_real_names()
 }
 
 fn apply_patch(piece: cli.File, patch: cli.File, out: cli.File) {

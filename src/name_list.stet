@@ -24,6 +24,8 @@ pub fn parse(text: Str, ids: [Id]) -> Map<Id, Text> {
 }
 
 fn parse_rows(text: Str, ids: [Id]) -> Map<Id, Text> {
+  claim if succeeds { are_sound_names(result) }
+
   var reader = csv.reader(text, ',')
   if not reader.next() or reader.row != ["number", "name"] {
     fail LineError { number: 1, message: "expected number,name" }
@@ -31,6 +33,8 @@ fn parse_rows(text: Str, ids: [Id]) -> Map<Id, Text> {
 
   var names = Map<Id, Text>(), taken = Set<Text>()
   for id in ids.sorted() {
+    invariant are_sound_names(names) and every _, seen in names { taken.has(seen) }
+
     previous = reader.line
     if not reader.next() {
       fail LineError { number: previous + 1, message: expected(id) }

@@ -3,6 +3,7 @@ import ./bundle { Bundle, file_name }
 import ./config { Config, Device }
 import ./devices { Listed }
 import ./download_list { Download, downloads, files_of }
+import ./hidden_names { differ_only_in_names, names_dont_change_values }
 import ./install { install, download_is_sound, is_download, pieces_resolve_like_the_whole }
 import ./resolve { has_every_value, resolve }
 import ./resources { Id, Table }
@@ -102,6 +103,32 @@ pub proof fn listed_files_have_every_value(
   }
 
   listed_files_resolve_like_the_whole(whole, listed, split_id, entry, loaded)
+}
+
+// Both of those hold of the table as it was given, even if it's shipped under other names.
+pub proof fn renamed_files_resolve_like_the_whole(
+  whole: Table,
+  renamed: Table,
+  listed: [Listed],
+  split_id: u64,
+  entry: Listed,
+  loaded: [TableFile],
+) {
+  require is_sound(renamed), differ_only_in_names(renamed, whole)
+  require listed.all_distinct(each_one => each_one.name), listed.has(entry)
+  require ship(renamed, listed, split_id).is_loaded_by(entry.name, loaded)
+
+  spec installed = install(loaded.map(file => file.resources))
+  claim every id, _ in whole.names {
+    resolve(installed, entry.device)[id] == resolve(renamed, entry.device)[id]
+      and resolve(installed, entry.device)[id] == resolve(whole, entry.device)[id]
+      and if has_every_value(whole, entry.device) {
+        resolve(installed, entry.device)[id] is :found(_)
+      }
+  }
+
+  listed_files_resolve_like_the_whole(renamed, listed, split_id, entry, loaded)
+  names_dont_change_values(renamed, whole, entry.device)
 }
 
 // `loaded` has what was read from each file in this device's rows, and nothing else.

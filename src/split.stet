@@ -70,7 +70,7 @@ spec fn needs(whole: Table, device: Device, key: Config) -> Bool {
   }
 }
 
-spec fn Split.wastes_no_download(self, whole: Table) -> Bool {
+pub spec fn Split.wastes_no_download(self, whole: Table) -> Bool {
   every device, keys in @downloads {
     every key in keys { key == base or needs(whole, device, key) }
   }

@@ -2,7 +2,7 @@
 part of install
 
 // `some_of` only has variants of the whole table, and has all those that the device selects.
-spec fn is_enough(some_of: Table, whole: Table, device: Device) -> Bool {
+pub spec fn is_enough(some_of: Table, whole: Table, device: Device) -> Bool {
   every id: Id {
     every config: Config {
       if some_of.value(id, config) is some(value) {
@@ -124,7 +124,7 @@ proof fn enough_picks_the_same(
   claim every id: Id { a.get(id) == b.get(id) }
 }
 
-proof fn enough_resolves_the_same(
+pub proof fn enough_resolves_the_same(
   whole: Table,
   installed: Table,
   device: Device,
