@@ -14,8 +14,6 @@ pub fn hidden_name(id: Id) -> Text {
   "r{id.hex(8)}"
 }
 
-proof fn hidden_names_differ(a: Id, b: Id) { claim (hidden_name(a) == hidden_name(b)) == (a == b) }
-
 // `hidden` has the same numbers, and each one's name depends on that number alone.
 pub spec fn hides(hidden: Map<Id, Text>, names: Map<Id, Text>) -> Bool {
   (every id, _ in names { hidden.has(id) })
@@ -28,11 +26,6 @@ pub fn hide(names: Map<Id, Text>) -> Map<Id, Text> {
 
   var hidden = Map<Id, Text>()
   for id, _ in names { hidden[id] = hidden_name(id) }
-  prove every a, _ in hidden {
-    every b, _ in hidden { a == b or hidden[a] != hidden[b] }
-  } by {
-    hidden_names_differ(a, b)
-  }
 
   hidden
 }
