@@ -76,3 +76,82 @@ Each of these was seen, and all but the last two follow from a limit in README.m
 Two slips were made in a scratch copy, and the claims about `update` that were tried still proved:
 every `delete` row naming `base.rtb`, and hidden names being taken for real ones. README.md now says
 that those parts are only tested.
+
+## 2027-01-09, a second review, at 60a390c
+
+The code hasn't changed since the review above, so its two bugs are still open.
+
+### What was tried
+- 6,000 random strings and escapes in a source, against another JSON reader, and malformed numbers,
+  colors and qualifiers. Each was read as written or refused.
+- Updating from folders that three earlier builds saved (ba51f42, 7ca76ff and cd7ca3a), and from lists
+  with CR LF and a byte-order mark, as a spreadsheet saves them.
+- Folder names with spaces, quotes or invalid UTF-8, each way of writing `-o`, a private output folder,
+  one kind of file given as another, and compiling over the source through a link.
+- Writes that fail in `split`, `update` and `apply`, and four `apply`s to one file at once. No file was
+  lost or left half written.
+- Other shapes of large input: 300,000 devices, 4,800 pieces, 80 languages for 4,800 kinds of device, a
+  label of 20 million characters, a chain of 300,000 references that becomes a cycle, and 200,000
+  resources shuffled. No command took over 5 seconds or 400 MB.
+- Patch sizes when a device has many pieces, or a label has many variants.
+
+### Bugs
+
+**3. Patches alone can pass the promised 4,000 bytes, though no qualifier changes its place.** This is
+minor: it takes an unusual table, and the patches still give the right files. Unlike bug 1, no piece is
+downloaded whole. Make either input below, and then run:
+
+    for v in v1 v2; do
+      tmp/main compile $v.txt -o $v.rtb && tmp/main split $v.rtb phones.txt -o $v
+    done
+    tmp/main update v1 v2 -o up
+
+(a) One character is added to one label, and the device has 61 pieces.
+
+    for v in 1 2; do awk -v v=$v 'BEGIN {
+      split("|fr-", l, "|"); split("|small-|normal-|large-|xlarge-", s, "|")
+      split("ldpi mdpi hdpi xhdpi xxhdpi xxxhdpi", d)
+      printf "0x0 label/pay\ndefault = \"Pay%s\"\n", v == 2 ? "!" : ""
+      for (i = 1; i < 5000; i++)
+        printf "0x%x label/l%d\ndefault = \"Label %d\"\n%s%s%s = \"Other %d\"\n",
+          i, i, i, l[1 + i % 2], s[1 + i % 5], d[1 + int(i / 10) % 6], i
+    }' > v$v.txt; done
+    echo 'Tablet = fr-FR-xlarge-xhdpi' > phones.txt
+
+(b) 20 labels change, and each has a variant for 52 regions. They're references, so no text is new.
+
+    regions=$(grep -E '^    (AG|GY) ' README.md | xargs)   # the 52 regions of 419
+    for v in 1 2; do awk -v v=$v -v regions="$regions" 'BEGIN {
+      n = split(regions, r)
+      for (i = 1; i <= 5000; i++) {
+        printf "0x%x label/l%d\ndefault = \"Label %d\"\n", i, i, i
+        if (i > 200) for (j = 1; j <= n; j++)
+          printf "es-%s = @label/l%d\n", r[j], j + (v == 2 && i % 240 == 0 ? 100 : 0)
+      }
+    }' > v$v.txt; done
+    for r in $regions; do echo "$r = es-$r-xhdpi"; done > phones.txt
+
+- Right answer: under 4,000 bytes beyond the new text, by NOTES.md. In both, the device list is the
+  same, at most 20 labels among 5,000 changed, and every resource has its default first. So the one
+  exception that the owner accepted doesn't apply.
+- What it did: it exits with 0. In (a) the tablet's rows add up to 4,610 bytes, of which 4,500 are for
+  the 60 pieces in which no variant changed. In (b) each device's add up to 5,035.
+- With 40 pieces a table like (a) cost 3,064 bytes, and with 40 regions (b) cost 3,934. Four-letter
+  labels in place of references also went over at 52 regions, by about 2,000 bytes.
+
+### For the owner to decide
+Each of these was seen, and none breaks a rule in README.md or NOTES.md.
+- **Forgetting `--hide-names` once gives away every name, with no warning.** Split one release with
+  the option and the next without it. `update` exits with 0 and nothing on standard error, and
+  `base.patch` carries all the real names to every phone. Only a high CHANGED hints at it.
+- **Commenting out only a resource's first line gives its variants to the one above.** Put `#` before
+  `0x7f030001 icon/card` in example/bank.txt. `compile` and `split` succeed with no warning, and the
+  London phone's `color/toolbar` is `icon "res/xxhdpi/card.png"`. It's refused only if the two
+  resources have a variant with the same qualifiers, or something refers to the lost name.
+- **If just one of two hidden releases has lost `names.csv`, `update` doesn't say so.** It rightly
+  exits with 1, but has a line for every resource, such as `0x7f010001 was r7f010001 and is now
+  label/greeting`, and never mentions the file.
+- **Hidden pieces still depend on the real names, through the split's id.** Renaming one resource
+  changes 12 bytes of a hidden base. Someone who has all the rest of the table and the device list
+  could use that to check a guess at a new name. The ticket's rule that the optional pieces stay byte
+  for byte the same leaves no choice about this.
