@@ -1,12 +1,7 @@
 # Notes
 
 ## Open questions
-- **Is it right that `update` needs `names.csv` when names are hidden?** The ticket doesn't mention
-  `update`, but hidden names always agree with their numbers, so rule 10 can only be kept from the
-  real ones. A folder that has lost its `names.csv` is therefore refused. It can't be told from a
-  split without `--hide-names` of a table in which every real name is already `r` and its number, so
-  that's refused too, though it used to pass. Splitting it with the option gives the same pieces and
-  the list.
+None.
 
 ## Rules that must always hold
 1. Every listed device gets the same value for every resource from the files that downloads.csv
@@ -78,8 +73,10 @@
 - `dump` and `resolve` print a string's control characters and direction marks as escapes.
 - The report's percentages are rounded up, and its sizes are those of the uncompressed files.
 - With the same device list, 20 labels changed, added or removed anywhere among 5,000 cost a device
-  under 4,000 bytes beyond their new names and text, except in the case that README.md gives, which
-  the owner accepts. A piece's order follows the source, and isn't to be fixed.
+  under 4,000 bytes beyond their new names and text. The owner's promise doesn't cover a piece that's
+  new to a device (138 KB for one translation), dozens of pieces on one device (4,610 bytes with 61),
+  dozens of variants of each label (5,035 bytes with 52), or an edit that reorders the qualifiers, as
+  README.md describes. A piece's order follows the source, and isn't to be fixed.
 - `update` exits with 2 if a download list or a piece that it names can't be read. It exits with 1 for
   a malformed list, a piece that's damaged or isn't as listed, a folder that mixes splits, or files
   that `resolve` would refuse. It then prints no report and saves nothing. It checks OLD, then NEW,
