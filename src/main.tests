@@ -767,6 +767,16 @@ test "update says which file is wrong, and ignores those that aren't listed" wit
   })
 }
 
+test "update refuses a download list that has lost its last rows" with scenarios {
+  with_patch(() => {
+    list = read_file("new/downloads.csv") else panic("there's no list")
+    write_file("new/downloads.csv", list.cut_text("Berlin phone,de-DE-normal-hdpi,de.rtb").0)
+    expect_new_is_refused(
+      refusal(1, "new/downloads.csv: Berlin phone needs de.rtb, but isn't given it")
+    )
+  })
+}
+
 test "update names each resource that was renumbered, and does nothing else" with scenarios {
   out = each("", " -o up", " -o new")
   with_releases(() => {
