@@ -1,6 +1,7 @@
 // These tests run the real main on a simulated machine.
 import csv
-import ./config { unqualified }
+import ./config { Config, Device, unqualified }
+import ./model { chosen_config }
 import ./qualifiers { device_text, parse_config }
 import ./report_model { Expected }
 import ./resources { Id, Table }
@@ -919,6 +920,55 @@ test "a device that follows its rows has its new files, and the report agrees wi
 
     expect ran.exit_code == 0 and ran.stderr == warnings
     expect ran.stdout.lines().map(line => line.words().list().join(" ")) == lines
+  })
+}
+
+// The pieces that the model phone takes something from, given the whole table.
+fn needed_files(whole: Table, device: Device) -> List<Text> {
+  whole.names.keys()
+    .filter_map(id => chosen_config(whole, device, id))
+    .map(config => bundle.file_name(Config { ..config, region: none }))
+}
+
+test "whichever rows are lost, update refuses just the lists that leave a device short" (
+  variants: List<SampleVariant>,
+  samples: [SampleDevice; 3],
+  is_unlisted: [Bool; 2],
+  lost_rows: List<u8>,
+) with scenarios {
+  whole = table_of(variants)
+  with_tool(() => {
+    for folder in ["old", "new"] { split_into(folder, whole, samples.map(s => some(s)), false) }
+    var rows = List<List<Text>>()
+    for at in 0..3 {
+      if at == 0 or not is_unlisted[at - 1] { rows.append(rows_of("new/downloads.csv", "d{at}")) }
+    }
+
+    // A list without the base has its own test.
+    optional = rows.filter(row => row[2] != "base.rtb")
+    for at in lost_rows.first_items(optional.size) {
+      rows.retain(row => row != optional[at % optional.size])
+    }
+
+    lines = rows.map(row => "{row.join(",")}\n")
+    write_file("new/downloads.csv", "device,qualifiers,file,bytes\n{lines.join("")}")
+
+    var refusals = List<CommandResult>()
+    for at, sample in samples {
+      given = files_of("new", "d{at}")
+      for file in needed_files(whole, sample.device()) {
+        if given.is_empty() or given.has(file) { continue }
+        refusals.push(refusal(1, "new/downloads.csv: d{at} needs {file}, but isn't given it"))
+      }
+    }
+
+    ran = run_command("update old new")
+    if refusals.is_empty() {
+      expect ran.exit_code == 0
+    } else {
+      expect refusals.has(ran)
+      expect_new_is_refused(ran)
+    }
   })
 }
 

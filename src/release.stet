@@ -1,6 +1,6 @@
 // A folder that `split` saved, once it's been read back and checked.
 import ./bundle { file_name, list_name, pieces_never_share_a_name }
-import ./config { Device }
+import ./config { Config, Device }
 import ./download_list { Download }
 import ./hidden_names { look_hidden }
 import ./install { Misfit, install_files }
@@ -25,8 +25,28 @@ pub type Release {
     every name in holder.files { @pieces.has(name) }
   }
 
+  claim every _, holder in @holders { are_enough(holder.files, @pieces, holder.device) }
   claim every name, _ in @pieces { name.ends_with(".rtb") }
   claim @pieces.has(base_name)
+
+// Given all of these pieces, the device would select a variant from the one with this name.
+pub spec fn selects_from(pieces: Map<Text, Piece>, device: Device, name: Text) -> Bool {
+  pieces.get(name) is some(piece) and any id: Id {
+    any config: Config {
+      piece.file.resources.selects(device, id, config) and every _, rival in pieces {
+        every other: Config {
+          if rival.file.resources.value(id, other) is not none and device.accepts(other) {
+            other == config or device.prefers(config, other)
+          }
+        }
+      }
+    }
+  }
+}
+
+spec fn are_enough(files: Set<Text>, pieces: Map<Text, Piece>, device: Device) -> Bool {
+  every name, _ in pieces { files.has(name) or not selects_from(pieces, device, name) }
+}
 
 // The bytes of a piece, if the release gives it to this device.
 pub spec fn Release.file_for(self, device_name: Str, name: Str) -> List<u8>? {

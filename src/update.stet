@@ -2,7 +2,7 @@
 import ./download_list { write_csv }
 import ./numbering { numbers_agree, renumbered }
 import ./patch_file
-import ./release { Release }
+import ./release { Release, selects_from }
 import ./soundness { are_sound_names }
 
 pub const updates_name = "updates.csv"
@@ -61,6 +61,15 @@ pub fn plan(before: Release, after: Release) -> Update {
     }
   }
 
+  // No device is told to delete a piece of the new release that it selects from.
+  claim if succeeds {
+    every device, holder in after.holders {
+      every _, row in result.rows[device] {
+        if row.action is :delete { not selects_from(after.pieces, holder.device, row.file) }
+      }
+    }
+  }
+
   lines = renumbered(before.names(), after.names())
   if not lines.is_empty() { fail Renumbered { lines } }
 
@@ -114,7 +123,7 @@ spec fn is_on_offer(name: Text, row: Row, after: Release, shortcuts: Map<Text, S
       and after.pieces.has(name)
       and is_patch_name(row.file, name)
     :download => after.pieces.has(name) and row.file == name
-    :delete => true
+    :delete => row.file == name
   }
 }
 
