@@ -24,6 +24,7 @@ None.
 11. With `--hide-names`, a resource's name in a piece depends on its number alone.
 12. Each listed device downloads the same variants, under the same numbers, with `--hide-names` as
     without it.
+13. `update` never tells a device to delete a piece that's in NEW and that it selects from.
 
 ## Other rules that a user would notice
 - A device "could select" a variant only if that variant wins there, so one that fits but always
@@ -59,7 +60,8 @@ None.
   shows what a phone with just those would see, as it does before a download ends.
 - Pieces that were split before `419` fit its countries still load, but lack the variants for `419`
   that were dropped then, so split the table again. `resolve` can't tell them from new pieces of the
-  same table and list.
+  same table and list. `update` refuses such a folder if a device would now select from a piece there
+  that its rows leave out.
 - A split has the same id with `--hide-names` as without it, so `resolve` takes pieces from both
   together. Given both bases, it shows the later one's names.
 - `compile` refuses a repeated number, name or variant, a reference to an unknown name, and an
@@ -81,6 +83,11 @@ None.
   a malformed list, a piece that's damaged or isn't as listed, a folder that mixes splits, or files
   that `resolve` would refuse. It then prints no report and saves nothing. It checks OLD, then NEW,
   then the numbers, and the output folder last. Other files and missing values don't stop it.
+- A file that no row names only counts if it's a valid piece, under its own name, with the base's split
+  id. `update` looks at each file with the name of a piece that could fit a listed device, and exits
+  with 2 if it can't list the folder or read such a file. It passes over folders, pipes and links that
+  lead nowhere or out of the folder. Of the devices that lack a piece it names the first in the list,
+  with the first such piece by name.
 - A download list is malformed if `split` couldn't have written its rows: if there are none, a file
   isn't named as a piece is, or a device has a file twice, two sets of qualifiers or rows that aren't
   together.

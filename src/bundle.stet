@@ -81,8 +81,12 @@ pub fn file_name(key: Config) -> Text {
 pub fn is_piece_name(name: Str) -> Bool {
   claim if result { name.ends_with(".rtb") }
 
-  key = parse_config(name.trim_suffix(".rtb")) catch _ { base }
-  name == file_name(home_of(key))
+  name == file_name(key_in(name))
+}
+
+// The piece that a file's name stands for, if it's a piece's name.
+pub fn key_in(name: Str) -> Config {
+  home_of(parse_config(name.trim_suffix(".rtb")) catch _ { base })
 }
 
 pub proof fn pieces_never_share_a_name(a: Config, b: Config) {

@@ -70,6 +70,7 @@ pub fn install_files(take files: List<TableFile>) -> Table {
   spec together = install((old files).map(file => file.resources))
   claim succeeds == (belong_together((old files).map(file => file.tag)) and is_sound(together))
   claim if succeeds { identical(result, together) }
+  claim if succeeds { is_union(result, (old files).map(file => file.resources)) }
 
   check_together(files.map(file => file.tag)) catch e { fail Misfit { message: e.message } }
 

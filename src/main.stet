@@ -3,9 +3,9 @@ import cli
 import file_trees
 import io
 import system
-import ./bundle { list_name, split_id_of }
+import ./bundle { is_piece_name, key_in, list_name, split_id_of }
 import ./devices { Listed }
-import ./download_list { csv_text }
+import ./download_list { Download, csv_text }
 import ./hidden_names { differ_only_in_names, hide, hides }
 import ./install { Misfit, install, install_files }
 import ./lines { LineError }
@@ -247,7 +247,7 @@ fn apply_patch(piece: cli.File, patch: cli.File, out: cli.File) {
 fn read_bytes(file: cli.File) -> List<u8> { read_path(file.path()) }
 
 fn read_path(path: Path) -> List<u8> {
-  io.read(path) catch e { fail Failure { trouble: :cant_read, message: "{e}" } }
+  io.read(path) catch e { fail cant_read(e) }
 }
 
 fn read_text(file: cli.File) -> Text {
@@ -278,12 +278,7 @@ fn read_release(folder: cli.File) -> Release {
     fail invalid_in(folder, list_name, "line {e.number}: {e.message}")
   }
 
-  var files = Map<Text, List<u8>>()
-  for row in rows {
-    if not files.has(row.file) { files[row.file] = read_path("{folder.path()}/{row.file}") }
-  }
-
-  var release = Release(rows, files) catch Fault(fault) {
+  var release = Release(rows, read_pieces(folder, rows)) catch Fault(fault) {
     name = fault.file else fail invalid(folder, fault.message)
     fail invalid_in(folder, name, fault.message)
   }
@@ -296,10 +291,39 @@ fn read_release(folder: cli.File) -> Release {
   release
 }
 
+// Reads the files that the rows name, and any other that could be a piece which a device needs.
+fn read_pieces(folder: cli.File, rows: [Download]) -> Map<Text, List<u8>> {
+  var files = Map<Text, List<u8>>()
+  for row in rows {
+    if not files.has(row.file) { files[row.file] = read_path("{folder.path()}/{row.file}") }
+  }
+
+  names = io.list_names(folder.path()) catch e { fail cant_read(e) }
+  for name in names {
+    if files.has(name) or not is_piece_name(name) { continue }
+    key = key_in(name)
+    if not rows.any(row => row.listed.device.accepts(key)) { continue }
+    path: Path = "{folder.path()}/{name}"
+    can_be_piece = is_file(path) catch e { fail cant_read(e) }
+    if can_be_piece { files[name] = read_path(path) }
+  }
+
+  files
+}
+
+fn is_file(path: Path) -> Bool {
+  kind = io.stat_no_follow(path)?.kind
+  if kind != :link { return kind == :file }
+
+  // These are the reasons for a link that leads out of its folder, and for a loop of links.
+  target = io.stat(path) catch io.Error { reason: :denied | :invalid, .. } { none }
+  target?.kind == :file
+}
+
 fn read_name_list(folder: cli.File, ids: [Id]) -> Map<Id, Text>? {
   contents = io.read("{folder.path()}/{name_list_name}") catch e {
     if e.reason is :missing { return none }
-    fail Failure { trouble: :cant_read, message: "{e}" }
+    fail cant_read(e)
   }
 
   text = contents.into_text() else fail invalid_in(folder, name_list_name, "this isn't UTF-8 text")
@@ -363,5 +387,7 @@ fn invalid_in(folder: cli.File, name: Str, message: Str) -> Failure {
 fn invalid_line(file: cli.File, error: LineError) -> Failure {
   invalid(file, "line {error.number}: {error.message}")
 }
+
+fn cant_read(error: io.Error) -> Failure { Failure { trouble: :cant_read, message: "{error}" } }
 
 fn cant_write(message: Str) -> Failure { Failure { trouble: :cant_write, message } }

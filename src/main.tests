@@ -7,8 +7,8 @@ import ./report_model { Expected }
 import ./resources { Id, Table }
 import ./samples { FewValues, SampleDevice, SampleVariant, table_of }
 import server/scenarios {
-  CommandResult, check_all_or_nothing, check_concurrent, read_file, read_file_bytes, remove_file,
-  run_command, write_file,
+  CommandResult, check_all_or_nothing, check_concurrent, main_host, read_file, read_file_bytes,
+  remove_file, run_command, write_file,
 }
 
 const bank: Str = embed "../example/bank.txt"
@@ -768,13 +768,43 @@ test "update says which file is wrong, and ignores those that aren't listed" wit
   })
 }
 
+const berlin_is_short = "Berlin phone needs de.rtb, but isn't given it"
+
 test "update refuses a download list that has lost its last rows" with scenarios {
   with_patch(() => {
     list = read_file("new/downloads.csv") else panic("there's no list")
     write_file("new/downloads.csv", list.cut_text("Berlin phone,de-DE-normal-hdpi,de.rtb").0)
-    expect_new_is_refused(
-      refusal(1, "new/downloads.csv: Berlin phone needs de.rtb, but isn't given it")
-    )
+    expect_new_is_refused(refusal(1, "new/downloads.csv: {berlin_is_short}"))
+  })
+}
+
+// Takes the German piece out of new/'s list, which leaves no row that names it.
+fn lose_german_row() {
+  list = read_file("new/downloads.csv") else panic("there's no list")
+  write_file("new/downloads.csv", list.lines().filter(row => not row.contains("de.rtb")).join("\n"))
+}
+
+test "a file that no row names only counts if it's that piece, of the same split" with scenarios {
+  other = each("old/de.rtb", "new/fr.rtb", "next.rtb", "bank.txt")
+  with_patch(() => {
+    lose_german_row()
+    write_file("new/de.rtb.bak", bytes_of("new/de.rtb"))
+    expect_new_is_refused(refusal(1, "new/downloads.csv: {berlin_is_short}"))
+    write_file("new/de.rtb", bytes_of(other))
+    write_file("new/en.rtb/x", "")
+    expect run_command("update old new").exit_code == 0
+  })
+}
+
+test "an unlisted file that can't be read only stops update if a device could need it"
+    with scenarios {
+  with_patch(() => {
+    write_file("new/it.rtb", "not a piece")
+    main_host().edit_disk(disk => disk.denied.push("new/it.rtb"))
+    expect run_command("update old new").exit_code == 0
+    lose_german_row()
+    main_host().edit_disk(disk => disk.denied.push("new/de.rtb"))
+    expect_new_is_refused(refusal(2, `"new/de.rtb": access is denied`))
   })
 }
 

@@ -18,7 +18,7 @@ pub data Holder { device: Device, files: Set<Text> }
 
 pub type Release {
   pub readonly holders: Map<Text, Holder>,  // By the device's name, in the list's order.
-  pub readonly pieces: Map<Text, Piece>,    // By the file's name.
+  pub readonly pieces: Map<Text, Piece>,    // By the file's name, even if no row has it.
   listed_names: Map<Id, Text>? = none,      // From names.csv, if the base hides them.
 }
   claim every _, holder in @holders {
@@ -31,6 +31,8 @@ pub type Release {
 
 // Given all of these pieces, the device would select a variant from the one with this name.
 pub spec fn selects_from(pieces: Map<Text, Piece>, device: Device, name: Text) -> Bool {
+  opaque
+
   pieces.get(name) is some(piece) and any id: Id {
     any config: Config {
       piece.file.resources.selects(device, id, config) and every _, rival in pieces {
@@ -57,7 +59,8 @@ pub spec fn Release.file_for(self, device_name: Str, name: Str) -> List<u8>? {
 // What's wrong with a folder, and in which file, if it's in just one.
 pub data Fault { file: Text?, message: Text }
 
-// `files` has the contents of each piece that the rows name.
+// `files` has the contents of each piece that the rows name. Any other file in it is ignored,
+// unless it's a piece of the same split.
 pub fn Release.new(rows: [Download], take files: Map<Text, List<u8>>) -> Release {
   claim if succeeds { are_sound_names(result.names()) }
   claim if succeeds {
@@ -66,15 +69,21 @@ pub fn Release.new(rows: [Download], take files: Map<Text, List<u8>>) -> Release
     }
   }
 
+  listed = Set.of(rows.map(row => row.file))
   var pieces = Map<Text, Piece>()
   for name, contents in take files {
     invariant if pieces.get(base_name) is some(piece) {
       are_sound_names(piece.file.resources.names)
     }
 
-    pieces[name] = load_piece(name, contents)
+    pieces[name] = load_piece(name, contents) catch fault {
+      if listed.has(name) { fail fault }
+      continue
+    }
   }
 
+  split_id = pieces.get(base_name)?.file.tag?.split_id
+  pieces.retain((name, piece) => listed.has(name) or piece.file.tag?.split_id == split_id)
   assemble(rows, pieces)
 }
 
@@ -109,11 +118,83 @@ fn assemble(rows: [Download], take pieces: Map<Text, Piece>) -> Release {
   }
 
   // No two pieces share a variant, so if they all fit together, so do the base and any of the rest.
-  _ = install_files(pieces.map((_, piece) => piece.file)) catch Misfit(e) {
+  check_downloads(holders, pieces, install_all(pieces))
+  Release { holders, pieces }
+}
+
+fn install_all(pieces: Map<Text, Piece>) -> Table {
+  claim if succeeds { is_all_of(result, pieces) }
+
+  install_files(pieces.keys().map(name => pieces[name].file)) catch Misfit(e) {
     fail Fault { file: none, message: e.message }
   }
+}
 
-  Release { holders, pieces }
+// `together` has the variants of all the pieces, and no others.
+spec fn is_all_of(together: Table, pieces: Map<Text, Piece>) -> Bool {
+  every id: Id {
+    every config: Config {
+      (together.value(id, config) is not none)
+        == any _, piece in pieces { piece.file.resources.value(id, config) is not none }
+    }
+  }
+}
+
+fn check_downloads(holders: Map<Text, Holder>, pieces: Map<Text, Piece>, together: Table) {
+  proved require is_all_of(together, pieces)
+  claim if succeeds {
+    every _, holder in holders { are_enough(holder.files, pieces, holder.device) }
+  }
+
+  // Many devices are of one kind, which is only looked at once.
+  var needs = Map<Device, List<Text>>()
+  for name, holder in holders {
+    invariant every device, files in needs {
+      every file, _ in pieces { files.has(file) or not selects_from(pieces, device, file) }
+    }
+
+    invariant every done, held in holders {
+      _rest.has(done) or are_enough(held.files, pieces, held.device)
+    }
+
+    device = holder.device
+    needed = needs.get_or_insert_by(device, () => needed_pieces(pieces, together, device))
+    if needed.first_where(file => not holder.files.has(file)) is some(lacked) {
+      fail Fault { file: list_name, message: "{name} needs {lacked}, but isn't given it" }
+    }
+  }
+}
+
+fn needed_pieces(pieces: Map<Text, Piece>, together: Table, device: Device) -> List<Text> {
+  proved require is_all_of(together, pieces)
+  claim every name, _ in pieces { result.has(name) or not selects_from(pieces, device, name) }
+
+  selected = together.selected_configs(device)
+  prove every name, piece in pieces {
+    if selects_from(pieces, device, name) {
+      any id: Id {
+        any config: Config {
+          together.selects(device, id, config)
+            and piece.file.resources.value(id, config) is not none
+        }
+      }
+    }
+  }
+
+  var needed = List<Text>()
+  for name, piece in pieces {
+    if has_any_of(piece.file.resources, selected) { needed.push(name) }
+  }
+
+  needed.sorted()
+}
+
+fn has_any_of(piece: Table, configs: Set<Config>) -> Bool {
+  claim every id: Id {
+    every config in configs { result or piece.value(id, config) is none }
+  }
+
+  piece.sections.any((config, section) => configs.has(config) and not section.is_empty())
 }
 
 fn load_piece(name: Str, take contents: List<u8>) -> Piece {

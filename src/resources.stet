@@ -141,6 +141,25 @@ pub fn Table.picks(self, device: Device) -> Map<Id, Variant> {
   best
 }
 
+pub fn Table.selected_configs(self, device: Device) -> Set<Config> {
+  claim every id: Id {
+    every config: Config {
+      if @selects(device, id, config) { result.has(config) }
+    }
+  }
+
+  var configs = Set<Config>()
+  picks = @picks(device)
+  prove every id: Id {
+    every config: Config {
+      if @selects(device, id, config) { picks.get(id) is some(pick) and pick.config == config }
+    }
+  }
+
+  for _, pick in picks { configs.add(pick.config) }
+  configs
+}
+
 // `picks` has each resource's default variant, and nothing else.
 pub spec fn Table.are_defaults(self, picks: Map<Id, Variant>) -> Bool {
   every id: Id {

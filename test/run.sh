@@ -31,6 +31,21 @@ expect_text out 'hello = "Bonjour"'
 expect_exit 1 "$PROGRAM" resolve -d fr-FR-xhdpi pieces/fr.rtb
 expect_exit 3 "$PROGRAM" split table.rtb devices.txt -o pieces
 
+# update passes over a pipe, or a link that leads nowhere or out of the folder, if no row names it.
+cp -R pieces odd
+mkfifo odd/ldpi.rtb
+ln -s nowhere odd/mdpi.rtb
+ln -s hdpi.rtb odd/hdpi.rtb
+ln -s ../table.rtb odd/xhdpi.rtb
+expect_exit 0 "$PROGRAM" update pieces odd
+
+# It follows a link within the folder, to a piece that the list has lost.
+mv odd/fr.rtb odd/french
+ln -s french odd/fr.rtb
+grep -v fr.rtb pieces/downloads.csv > odd/downloads.csv
+expect_exit 1 "$PROGRAM" update pieces odd
+expect_text err 'Paris needs fr.rtb'
+
 # A split that would leave Paris without a value makes nothing, not even an empty folder.
 printf '0x1 hello\n  en = "Hello"\n' > gap.txt
 expect_exit 0 "$PROGRAM" compile gap.txt -o gap.rtb
