@@ -1283,3 +1283,14 @@ test "update ignores names.csv unless every name in the base looks hidden" with 
     expect run_command("update old new").exit_code == 0
   })
 }
+
+const foreign_names = "this isn't the list that was saved with these pieces"
+
+test "update refuses another release's names.csv, which would hide swapped numbers" with scenarios {
+  with_tool(() => {
+    release_into("old", "0x1 label/pay\n0x2 label/cancel", " --hide-names")
+    release_into("new", "0x2 label/pay\n0x1 label/cancel", " --hide-names")
+    write_file("new/names.csv", bytes_of("old/names.csv"))
+    expect_new_is_refused(refusal(1, "new/names.csv: {foreign_names}"))
+  })
+}
