@@ -1294,3 +1294,56 @@ test "update refuses another release's names.csv, which would hide swapped numbe
     expect_new_is_refused(refusal(1, "new/names.csv: {foreign_names}"))
   })
 }
+
+// The files that no device downloads, whatever `split` calls them.
+fn private_files(folder: Str) -> List<Text> {
+  paths = main_host().edit_disk(disk => disk.files.keys())
+  paths
+    .filter_map(path => path.strip_prefix("{folder}/").map(name => "{name}"))
+    .filter(name => name != "downloads.csv" and not name.ends_with(".rtb"))
+}
+
+// The names that a release gives to its numbers.
+table Naming | source: Str {
+  plain      | "0x1 pay\n0x2 cancel\n0x3 fee"
+  reworded   | "0x1 pay\n0x2 cancel\n0x3 fee\ndefault = \"Fee\""
+  swapped    | "0x2 pay\n0x1 cancel\n0x3 fee"
+  rotated    | "0x2 pay\n0x3 cancel\n0x1 fee"
+  renamed    | "0x1 pay\n0x2 stop\n0x3 fee"
+}
+
+fn Naming.names(self) -> Map<Id, Text> { source.parse(@source).names }
+
+// Just names.csv may be copied into a folder, or all that's kept with it.
+data MixUp { donor: Naming, copies_all: Bool }
+
+test "whichever lists of names it finds, update only accepts each release's own" (
+  namings: [Naming; 2],
+  mix_ups: [MixUp?; 2],
+) with scenarios {
+  with_tool(() => {
+    var foreign = List<Text>()
+    for at, folder in ["old", "new"] {
+      release_into(folder, namings[at].source, " --hide-names")
+      mix_up = mix_ups[at] else continue
+      release_into("donor{at}", mix_up.donor.source, " --hide-names")
+      for name in private_files("donor{at}") {
+        if mix_up.copies_all or name == "names.csv" {
+          write_file("{folder}/{name}", bytes_of("donor{at}/{name}"))
+        }
+      }
+
+      // If everything came from another release, nothing is left to show that its rows are right.
+      is_unvouched = mix_up.copies_all and mix_up.donor != namings[at]
+      if is_unvouched or mix_up.donor.names() != namings[at].names() { foreign.push(folder) }
+    }
+
+    ran = run_command("update old new")
+    if ran.exit_code == 0 { expect namings[0].names() == namings[1].names() }
+    if foreign.first() is some(folder) {
+      expect ran == refusal(1, "{folder}/names.csv: {foreign_names}")
+    } else {
+      expect (ran.exit_code == 0) == (namings[0].names() == namings[1].names())
+    }
+  })
+}
