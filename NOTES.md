@@ -20,7 +20,7 @@ None.
 9. A device that has its OLD files and follows its rows in updates.csv ends with exactly its NEW
    files, byte for byte.
 10. `update` never succeeds if a name's number, or a number's name, differs between the two releases.
-    That goes by the real names, even if they're hidden.
+    That goes by the real names, even if they're hidden, and whichever names.csv it finds.
 11. With `--hide-names`, a resource's name in a piece depends on its number alone.
 12. Each listed device downloads the same variants, under the same numbers, with `--hide-names` as
     without it.
@@ -94,8 +94,10 @@ None.
 - `update` reads a folder's `names.csv` only if the base has resources, and each is named `r` and its
   number. It exits with 2 if the list is there but can't be read, and with 1 unless it has the
   heading and then a row for each of the base's numbers, in order, with a valid name of its own.
-  Without the list it compares the base's names, and exits with 1 even if they agree. It can't tell
-  if the list is from another release that has the same numbers.
+  Without the list it compares the base's names, and exits with 1 even if they agree.
+- `names.crc` is read after `names.csv`, and `update` exits with 2 if it's there but can't be read. It
+  covers the list's rows, so other line endings or quotes make no difference. One from another split
+  is refused even if the rows are the same.
 - The rows of updates.csv follow NEW's download list, and a device's deletions come after its other
   rows, in OLD's order. `bytes` is 0 for `keep` and `delete`.
 - CHANGED and KB have commas from 1,000 up, as the figures in `split`'s report do.

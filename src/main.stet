@@ -10,7 +10,7 @@ import ./hidden_names { differ_only_in_names, hide, hides }
 import ./install { Misfit, install, install_files }
 import ./lines { LineError }
 import ./listing
-import ./name_list { name_list_name }
+import ./name_list { checksum_name, name_list_name }
 import ./patch_file
 import ./qualifiers { parse_device }
 import ./release { Fault, Release }
@@ -136,7 +136,7 @@ fn split_table(whole_file: cli.File, list_file: cli.File, options: SplitOptions)
     }
   }
 
-  claim before save_shipment(_, saved, _) {
+  claim before save_shipment(_, saved, _, _) {
     any ship(_, _, _) returned shipped { identical(saved, shipped) }
   }
 
@@ -169,8 +169,9 @@ fn split_table(whole_file: cli.File, list_file: cli.File, options: SplitOptions)
     real_names = replace(edit whole.names, hidden)
   }
 
-  shipment = ship(whole, listed, split_id_of(contents, targets))
-  if options.out is some(folder) { save_shipment(folder, shipment, real_names) }
+  split_id = split_id_of(contents, targets)
+  shipment = ship(whole, listed, split_id)
+  if options.out is some(folder) { save_shipment(folder, shipment, split_id, real_names) }
   print(report.summary(whole, contents.size, listed, shipment.bundle))
   for warning in missing { warn(warning) }
   if unlisted is some(warning) { warn(warning) }
@@ -283,8 +284,7 @@ fn read_release(folder: cli.File) -> Release {
     fail invalid_in(folder, name, fault.message)
   }
 
-  if release.lacks_real_names()
-      and read_name_list(folder, release.shown_names().keys()) is some(names) {
+  if release.lacks_real_names() and read_name_list(folder, release) is some(names) {
     release.set_real_names(names)
   }
 
@@ -320,15 +320,30 @@ fn is_file(path: Path) -> Bool {
   target?.kind == :file
 }
 
-fn read_name_list(folder: cli.File, ids: [Id]) -> Map<Id, Text>? {
-  contents = io.read("{folder.path()}/{name_list_name}") catch e {
-    if e.reason is :missing { return none }
-    fail cant_read(e)
+fn read_name_list(folder: cli.File, release: Release) -> Map<Id, Text>? {
+  contents = try read_if_there(folder, name_list_name)
+  text = contents.into_text() else fail invalid_in(folder, name_list_name, "this isn't UTF-8 text")
+  names = name_list.parse(text, release.shown_names().keys()) catch e {
+    fail invalid_in(folder, name_list_name, "line {e.number}: {e.message}")
   }
 
-  text = contents.into_text() else fail invalid_in(folder, name_list_name, "this isn't UTF-8 text")
-  name_list.parse(text, ids) catch e {
-    fail invalid_in(folder, name_list_name, "line {e.number}: {e.message}")
+  saved = read_if_there(folder, checksum_name) else fail invalid_in(
+    folder,
+    name_list_name,
+    "this can't be checked without {checksum_name}, so split the table again",
+  )
+
+  if saved.trim() != name_list.checksum(names, release.split_id()).bytes {
+    fail invalid_in(folder, name_list_name, "this isn't the list that was saved with these pieces")
+  }
+
+  names
+}
+
+fn read_if_there(folder: cli.File, name: Str) -> List<u8>? {
+  io.read("{folder.path()}/{name}") catch e {
+    if e.reason is :missing { return none }
+    fail cant_read(e)
   }
 }
 
@@ -342,9 +357,13 @@ fn check_has_real_names(folder: cli.File, release: Release) {
   }
 }
 
-fn save_shipment(folder: cli.File, shipment: Shipment, real_names: Map<Id, Text>?) {
+fn save_shipment(folder: cli.File, shipment: Shipment, split_id: u64, real_names: Map<Id, Text>?) {
   var lists: List<(Str, Text)> = [(list_name, csv_text(shipment.rows))]
-  if real_names is some(names) { lists.push((name_list_name, name_list.csv_text(names))) }
+  if real_names is some(names) {
+    lists.push((name_list_name, name_list.csv_text(names)))
+    lists.push((checksum_name, "{name_list.checksum(names, split_id)}\n"))
+  }
+
   save_folder(folder, shipment.bundle.files, lists)
 }
 

@@ -1120,7 +1120,7 @@ test "names.csv has the real names, and is only saved if they're hidden" with sc
     ]
 
     expect run_command("split v1.rtb phones.txt -o named").exit_code == 0
-    expect read_file("named/names.csv") is none
+    expect private_files("named").is_empty()
   })
 }
 
@@ -1292,6 +1292,28 @@ test "update refuses another release's names.csv, which would hide swapped numbe
     release_into("new", "0x2 label/pay\n0x1 label/cancel", " --hide-names")
     write_file("new/names.csv", bytes_of("old/names.csv"))
     expect_new_is_refused(refusal(1, "new/names.csv: {foreign_names}"))
+  })
+}
+
+test "names.csv needs its checksum, which goes by its rows and not its line endings"
+    with scenarios {
+  with_tool(() => {
+    for folder in ["old", "new"] { release_into(folder, "0x1 a\n0x2 b", " --hide-names") }
+
+    // Folders that this build saved have to stay valid.
+    expect read_file("new/names.crc") == "b5ad05adbd62ad33\n"
+    write_file("new/names.csv", "\u{feff}number,name\r\n0x00000001,\"a\"\r\n0x00000002,b")
+    write_file("new/names.crc", bytes_of("old/names.crc").replace("\n", "\r\n"))
+    expect run_command("update old new -o first").exit_code == 0
+    expect private_files("first") == ["updates.csv"]
+    write_file("new/names.crc", "")
+    expect_new_is_refused(refusal(1, "new/names.csv: {foreign_names}"))
+    remove_file("new/names.crc")
+    expect_new_is_refused(
+      refusal(1, "new/names.csv: this can't be checked without names.crc, so split the table again")
+    )
+    write_file("new/names.crc/x", "")
+    expect_new_is_refused(refusal(2, `"new/names.crc": it's a folder`))
   })
 }
 

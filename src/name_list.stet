@@ -1,4 +1,6 @@
-// names.csv, which keeps the real names of a split that hides them. No device downloads it.
+// names.csv, which keeps the real names of a split that hides them, and names.crc, which ties that
+// list to the split. No device downloads either.
+import crc
 import csv
 import ./download_list { write_csv }
 import ./lines { Line, LineError }
@@ -7,11 +9,17 @@ import ./resources { Id }
 import ./soundness { are_sound_names, is_name }
 
 pub const name_list_name = "names.csv"
+pub const checksum_name = "names.crc"
 
 pub fn csv_text(names: Map<Id, Text>) -> Text {
   var cells: List<List<Text>> = [["number", "name"]]
   for id in names.keys().sorted() { cells.push([id_text(id), names[id]]) }
   write_csv(cells)
+}
+
+// This starts from the split's id, so that another release's list can't bring its own checksum.
+pub fn checksum(names: Map<Id, Text>, split_id: u64) -> Text {
+  crc.crc64(split_id, csv_text(names)).hex(16)
 }
 
 // Reads a list back, and refuses one that `split` couldn't have written for these numbers.

@@ -224,6 +224,10 @@ fn load_piece(name: Str, take contents: List<u8>) -> Piece {
   Piece { contents, file }
 }
 
+pub fn Release.split_id(self) -> u64 {
+  @pieces[base_name].file.tag?.split_id else panic("the base was checked to be a piece")
+}
+
 // Every resource's name as a device has it, by its number.
 pub fn Release.shown_names(self) -> read Map<Id, Text> { @pieces[base_name].file.resources.names }
 

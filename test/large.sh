@@ -51,7 +51,7 @@ done
 # Hiding the names changes only the base, and names.csv gives them back.
 "$PROGRAM" split large.rtb devices.txt -o hidden --hide-names > report 2> hidden_errors
 cmp errors hidden_errors
-diff -r -x base.rtb -x downloads.csv -x names.csv pieces hidden
+diff -r -x base.rtb -x downloads.csv -x names.csv -x names.crc pieces hidden
 awk 'BEGIN { print "number,name"; for (id = 0; id < 20000; id++) printf "0x%08x,r%d\n", id, id }' |
   cmp - hidden/names.csv
 [ "$("$PROGRAM" dump hidden/base.rtb | grep -c '^0x\([0-9a-f]\{8\}\) r\1$')" = 20000 ]
