@@ -1369,3 +1369,15 @@ test "whichever lists of names it finds, update only accepts each release's own"
     }
   })
 }
+
+const names_are_shown =
+  "ressplit: warning: the old release hides its names, but the new one doesn't\n"
+
+test "update warns if the new release gives away names that the old one hid" with scenarios {
+  with_tool(() => {
+    release_into("old", bank, " --hide-names")
+    release_into("new", bank, "")
+    ran = run_command("update old new -o up")
+    expect ran.exit_code == 0 and ran.stderr == names_are_shown
+  })
+}
