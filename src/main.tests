@@ -948,6 +948,7 @@ test "a device that follows its rows has its new files, and the report agrees wi
       }
     }
 
+    if hides_names == [true, false] { warnings.add(names_are_shown) }
     expect ran.exit_code == 0 and ran.stderr == warnings
     expect ran.stdout.lines().map(line => line.words().list().join(" ")) == lines
   })
@@ -1379,5 +1380,25 @@ test "update warns if the new release gives away names that the old one hid" wit
     release_into("new", bank, "")
     ran = run_command("update old new -o up")
     expect ran.exit_code == 0 and ran.stderr == names_are_shown
+  })
+}
+
+test "update warns just when devices that had no real name are sent one" with scenarios {
+  // No resources, names that look hidden already, and some or all that don't.
+  text = each("", "0x1 r00000001", "0x1 r00000001\n0x2 b", "0x2 b")
+  (old_option, new_option) = (each("", " --hide-names"), each("", " --hide-names"))
+  with_tool(() => {
+    release_into("old", "0x2 b\n0x3 c", old_option)
+    release_into("new", text, new_option)
+    ran = run_command("update old new")
+    if text == "0x1 r00000001" and new_option == "" {
+      expect ran == refusal(1, "new: {needs_names}")
+      return
+    }
+
+    shows_b =
+      ["old", "new"].map(folder => run_command("dump {folder}/base.rtb").stdout.contains(" b\n"))
+    expect ran.exit_code == 0
+    expect ran.stderr == if shows_b == [false, true] { names_are_shown } else { "" }
   })
 }
