@@ -98,6 +98,7 @@ None.
 - `names.crc` is read after `names.csv`, and `update` exits with 2 if it's there but can't be read. It
   covers the list's rows, so other line endings or quotes make no difference. One from another split
   is refused even if the rows are the same.
+- A release with no resources neither hides names nor has real ones, so `update` doesn't warn of it.
 - The rows of updates.csv follow NEW's download list, and a device's deletions come after its other
   rows, in OLD's order. `bytes` is 0 for `keep` and `delete`.
 - CHANGED and KB have commas from 1,000 up, as the figures in `split`'s report do.

@@ -69,7 +69,12 @@ fn count_changes(before: Map<Id, Outcome>, after: Map<Id, Outcome>, renamed: Set
 }
 
 pub fn warnings(before: Release, after: Release) -> List<Text> {
-  before.holders.keys()
+  var lines = before.holders.keys()
     .filter(name => not after.holders.has(name))
     .map(name => "{printf.replace_control_chars(name)} is no longer listed")
+  if before.hides_names() and not after.hides_names() and not after.shown_names().is_empty() {
+    lines.push("the old release hides its names, but the new one doesn't")
+  }
+
+  lines
 }
