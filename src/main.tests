@@ -65,6 +65,15 @@ test "a comment doesn't swallow the lines that follow a carriage return" with sc
   })
 }
 
+test "compile refuses the variants of a resource whose first line is commented out" with scenarios {
+  with_tool(() => {
+    write_file("slip.txt", bank.replace("0x7f030001", "#0x7f030001"))
+    expect run_command("compile slip.txt -o slip.rtb")
+      == refusal(1, "slip.txt: line 22: this variant follows icon/card, which is commented out")
+    expect read_file_bytes("slip.rtb") is none
+  })
+}
+
 test "no command accepts a table that isn't sound" with scenarios {
   command = each("dump t.rtb", "resolve -d fr-mdpi t.rtb", "split t.rtb devices.txt -o out")
   with_tool(() => {
