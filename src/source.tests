@@ -1,4 +1,4 @@
-import ./config { Config, unqualified }
+import ./config { Config, Density, unqualified }
 import ./samples { french }
 
 test "every kind of value is read, and a reference may point forward" {
@@ -53,4 +53,59 @@ test "half of a character's escape is refused, and a whole one is read" {
     == `2: this string has half of a pair of escapes, such as \ud83d\ude00`
   whole = parse("0x1 a\ndefault = " + `"\ud83d\ude00 \\ud83d \ufffd"`)
   expect whole.sections[unqualified][1] == :label("\u{1f600} \\ud83d \u{fffd}")
+}
+
+// ## Lines that are commented out
+
+table Marker | text: Str {
+  tight      | "#"
+  spaced     | "  # "
+  doubled    | "##\t"
+  twice      | "# # "
+  pasted     | "\u{feff}#\u{a0}\u{200b}"
+}
+
+// What may come between two lines. None of these is a valid number and name.
+table Filler | text: Str {
+  blank      | " \t"
+  bare       | "#"
+  prose      | "# 0x2 is kept for later"
+  number     | "# 0x2"
+  no_prefix  | "# add fee"
+  too_large  | "# 0x100000000 a"
+  bad_name   | "# 0x2 a-b"
+  boxed      | "# 0x2 a #"
+}
+
+data WrittenLine { is_heading: Bool, marker: Marker?, filler: Filler? }
+
+test "a variant is never given to another resource than the one that it's written under" (
+  lines: List<WrittenLine>,
+) {
+  var written: List<Text> = ["0x0 n0"], expected = Table { names: Map.of_pairs([(0, "n0")]) }
+  var owner: Id = 0, first_orphan: Text? = none
+  for at, line in lines.first_items(100) {
+    if line.filler is some(filler) { written.push(filler.text) }
+    marker = line.marker?.text else ""
+    if line.is_heading {
+      owner = Id(at + 1)
+      written.push("{marker}0x{owner.hex(2)} n{owner}")
+      if line.marker is none { expected.names[owner] = "n{owner}" }
+      continue
+    }
+
+    written.push("{marker}{at + 1}dpi = #00000000")
+    if line.marker is not none { continue }
+    expected.put(owner, Config { density: Density(at + 1) }, :color(0))
+    if first_orphan is none and not expected.names.has(owner) {
+      first_orphan = "{written.size}: this variant follows n{owner}, which is commented out"
+    }
+  }
+
+  text = written.join("\n")
+  if first_orphan is some(refusal) {
+    expect complaint(text) == refusal
+  } else {
+    expect parse(text) == expected
+  }
 }
