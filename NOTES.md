@@ -51,7 +51,8 @@ None.
 - A line ends with LF or CR LF. A comment that goes on after any other line break, such as a lone
   CR, is refused.
 - Spaces of any kind and invisible marks, such as a byte-order mark, are ignored at the ends of a
-  line and around its `=`. Otherwise a device's name is kept and compared exactly as it's written.
+  line, around its `=` and among a comment's leading `#`s. Otherwise a device's name is kept and
+  compared exactly as it's written.
 - `split -o` replaces an empty folder with a new one, so that the pieces appear all at once. The
   folder's group and access list aren't kept, and it can't be given as `.` or by a link to it.
 - `resolve` refuses pieces without their base, or from splits of different tables or device lists.

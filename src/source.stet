@@ -4,7 +4,7 @@
 //       default = "Hello"
 //       fr-CA = "Allô"
 import json
-import ./lines { Line, content_lines, trim_unseen }
+import ./lines { Line, trim_unseen, written_lines }
 import ./qualifiers { parse_config }
 import ./resources { Id, Table, Value }
 import ./soundness { is_name, is_sound }
@@ -18,19 +18,25 @@ pub fn parse(text: Str) -> Table {
 
   // Variants are read once every name is known, since a reference may point forward.
   var variant_lines = List<(Id, Line)>(), current: Id? = none
-  for line in content_lines(text) {
+  var commented_out: Str? = none  // A resource whose first line is a comment just above.
+  for line in written_lines(text) {
     invariant every id, name in whole.names { is_name(name) and ids.get(name) == id }
     invariant every _, id in ids { whole.names.has(id) }
     invariant if current is some(id) { whole.names.has(id) }
     invariant every entry in variant_lines { whole.names.has(entry.0) }
 
-    if line.text.starts_with("0x") {
+    if line.comment() is some(comment) {
+      commented_out = name_in(Line { ..line, text: comment }) else commented_out
+    } else if is_heading(line) {
       (id, name) = parse_heading(line)
       if whole.names.get(id) is some(owner) { fail line.error("{owner} already has this number") }
       if ids.has(name) { fail line.error("there's already a resource named {name}") }
       whole.names[id] = name
       ids[name] = id
       current = id
+      commented_out = none
+    } else if commented_out is some(name) {
+      fail line.error("this variant follows {name}, which is commented out")
     } else {
       id = current else fail line.error("expected a resource, as in 0x7f010001 label/greeting")
       variant_lines.push((id, line))
@@ -39,6 +45,15 @@ pub fn parse(text: Str) -> Table {
 
   for (id, line) in variant_lines { add_variant(edit whole, id, line, ids) }
   whole
+}
+
+fn is_heading(line: Line) -> Bool { line.text.starts_with("0x") }
+
+// The resource's name, if the line is a valid number and name.
+fn name_in(line: Line) -> Str? {
+  if not is_heading(line) { return none }
+  (_, name) = parse_heading(line) catch _ { return none }
+  name
 }
 
 fn parse_heading(line: Line) -> (Id, Str) {
