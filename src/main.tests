@@ -1257,11 +1257,7 @@ test "update refuses hidden names whose list is damaged, unreadable or missing" 
     expect_new_is_refused(refusal(1, "new/names.csv: this isn't UTF-8 text"))
 
     remove_file("new/names.csv")
-    expect run_command("update old new") == CommandResult {
-      exit_code: 1,
-      stderr: "ressplit: 0x00000001 was a and is now r00000001\n"
-        + "ressplit: 0x00000002 was b and is now r00000002\n",
-    }
+    expect_new_is_refused(refusal(1, "new: {needs_names}"))
 
     remove_file("old/names.csv")
     expect run_command("update old new -o up") == refusal(1, "old: {needs_names}")
@@ -1273,6 +1269,18 @@ test "update refuses hidden names whose list is damaged, unreadable or missing" 
 }
 
 const needs_names = "the names are hidden, so numbers can't be checked without names.csv"
+
+test "a lost names.csv is reported alone, for the first folder that lacks it" with scenarios {
+  with_tool(() => {
+    release_into("old", bank, "")
+    release_into("new", bank, " --hide-names")
+    remove_file("new/names.csv")
+    expect_new_is_refused(refusal(1, "new: {needs_names}"))
+    release_into("third", bank, " --hide-names")
+    remove_file("third/names.csv")
+    expect run_command("update third new") == refusal(1, "third: {needs_names}")
+  })
+}
 
 test "a table whose real names all look hidden needs the option to be updated" with scenarios {
   with_tool(() => {
