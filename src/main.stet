@@ -190,9 +190,13 @@ fn resolve_files(files: Files, qualifiers: Str) {
 }
 
 fn update_devices(old_folder: cli.File, new_folder: cli.File, out: cli.File?) {
+  // Only real names are ever compared, so no hidden one is reported as a change.
+  claim before plan(held, next) {
+    have_real_names(held, next) and are_sound_names(next.names())
+  }
+
   // Nothing is saved or reported unless there's a plan that compared the real names, so never if a
   // number has changed.
-  claim before plan(_, next) { are_sound_names(next.names()) }
   claim before save_update(_, saved) {
     any plan(held, next) returned planned {
       identical(saved, planned) and have_real_names(held, next)
