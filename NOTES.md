@@ -95,7 +95,8 @@ None.
 - `update` reads a folder's `names.csv` only if the base has resources, and each is named `r` and its
   number. It exits with 2 if the list is there but can't be read, and with 1 unless it has the
   heading and then a row for each of the base's numbers, in order, with a valid name of its own.
-  Without the list it compares the base's names, and exits with 1 even if they agree.
+  Without the list it exits with 1 and one line, before it looks at the next folder or any number. So
+  a table whose real names all look hidden has to be split with `--hide-names`.
 - `names.crc` is read after `names.csv`, and `update` exits with 2 if it's there but can't be read. It
   covers the list's rows, so other line endings or quotes make no difference. One from another split
   is refused even if the rows are the same.

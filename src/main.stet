@@ -192,25 +192,16 @@ fn resolve_files(files: Files, qualifiers: Str) {
 fn update_devices(old_folder: cli.File, new_folder: cli.File, out: cli.File?) {
   // Only real names are ever compared, so no hidden one is reported as a change.
   claim before plan(held, next) {
-    have_real_names(held, next) and are_sound_names(next.names())
+    not held.lacks_real_names() and not next.lacks_real_names() and are_sound_names(next.names())
   }
 
-  // Nothing is saved or reported unless there's a plan that compared the real names, so never if a
-  // number has changed.
+  // Nothing is saved or reported unless there's a plan, so never if a number has changed.
   claim before save_update(_, saved) {
-    any plan(held, next) returned planned {
-      identical(saved, planned) and have_real_names(held, next)
-    }
+    any plan(_, _) returned planned { identical(saved, planned) }
   }
 
-  claim before print(_) {
-    any plan(held, next) returned _ { have_real_names(held, next) }
-  }
-
-  claim if succeeds {
-    any plan(held, next) returned _ { have_real_names(held, next) }
-  }
-
+  claim before print(_) { plan returned _ }
+  claim if succeeds { plan returned _ }
   claim never uses files except [files.read, save_update]
   claim never uses Stdout except [print]
 
@@ -222,15 +213,9 @@ fn update_devices(old_folder: cli.File, new_folder: cli.File, out: cli.File?) {
     fail Failure { trouble: :invalid_input, message: e.lines[last] }
   }
 
-  check_has_real_names(old_folder, before)
-  check_has_real_names(new_folder, after)
   if out is some(folder) { save_update(folder, planned) }
   print(update_report.summary(before, after, planned))
   for warning in update_report.warnings(before, after) { warn(warning) }
-}
-
-spec fn have_real_names(before: Release, after: Release) -> Bool {
-  not before.lacks_real_names() and not after.lacks_real_names()
 }
 
 fn apply_patch(piece: cli.File, patch: cli.File, out: cli.File) {
@@ -288,10 +273,8 @@ fn read_release(folder: cli.File) -> Release {
     fail invalid_in(folder, name, fault.message)
   }
 
-  if release.lacks_real_names() and read_name_list(folder, release) is some(names) {
-    release.set_real_names(names)
-  }
-
+  // Hidden names always agree with their numbers, so comparing them would show nothing.
+  if release.hides_names() { release.set_real_names(read_name_list(folder, release)) }
   release
 }
 
@@ -324,8 +307,12 @@ fn is_file(path: Path) -> Bool {
   target?.kind == :file
 }
 
-fn read_name_list(folder: cli.File, release: Release) -> Map<Id, Text>? {
-  contents = try read_if_there(folder, name_list_name)
+fn read_name_list(folder: cli.File, release: Release) -> Map<Id, Text> {
+  contents = read_if_there(folder, name_list_name) else fail invalid(
+    folder,
+    "the names are hidden, so numbers can't be checked without {name_list_name}",
+  )
+
   text = contents.into_text() else fail invalid_in(folder, name_list_name, "this isn't UTF-8 text")
   names = name_list.parse(text, release.shown_names().keys()) catch e {
     fail invalid_in(folder, name_list_name, "line {e.number}: {e.message}")
@@ -348,16 +335,6 @@ fn read_if_there(folder: cli.File, name: Str) -> List<u8>? {
   io.read("{folder.path()}/{name}") catch e {
     if e.reason is :missing { return none }
     fail cant_read(e)
-  }
-}
-
-// Hidden names always agree with their numbers, so comparing them shows nothing.
-fn check_has_real_names(folder: cli.File, release: Release) {
-  if release.lacks_real_names() {
-    fail invalid(
-      folder,
-      "the names are hidden, so numbers can't be checked without {name_list_name}",
-    )
   }
 }
 

@@ -238,7 +238,7 @@ pub fn Release.names(self) -> read Map<Id, Text> {
 
 pub fn Release.hides_names(self) -> Bool { look_hidden(@shown_names()) }
 
-pub fn Release.lacks_real_names(self) -> Bool { @listed_names is none and @hides_names() }
+pub spec fn Release.lacks_real_names(self) -> Bool { @listed_names is none and @hides_names() }
 
 pub fn Release.set_real_names(edit self, take names: Map<Id, Text>) { @listed_names = names }
 
