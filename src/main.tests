@@ -1419,3 +1419,114 @@ test "update warns just when devices that had no real name are sent one" with sc
     expect ran.stderr == if shows_b == [false, true] { names_are_shown } else { "" }
   })
 }
+
+// ## Slips in making a release
+
+const small_source = """
+  0x1 label/pay
+    default = "Pay"
+    de = "Zahlen"
+  0x2 label/cancel
+    default = "Cancel"
+    de = "Abbrechen"
+  0x3 color/toolbar
+    default = #0a3d62
+  0x4 icon/card
+    xhdpi = icon "res/xhdpi/card.png"
+  """
+
+const small_hidden_report = """
+  The whole table has 4 resources and 6 variants in 211 bytes.
+
+  PIECE      VARIANTS  BYTES
+  base.rtb          3    138
+  de.rtb            2    113
+  xhdpi.rtb         1     92
+
+  DEVICE        BYTES  OF WHOLE  DOWNLOADS
+  London phone    230      110%  base.rtb xhdpi.rtb
+  Berlin phone    343      163%  base.rtb de.rtb xhdpi.rtb
+
+  No variant was dropped.
+  """
+
+const small_plain_report = """
+  The whole table has 4 resources and 6 variants in 211 bytes.
+
+  PIECE      VARIANTS  BYTES
+  base.rtb          3    145
+  de.rtb            2    113
+  xhdpi.rtb         1     92
+
+  DEVICE        BYTES  OF WHOLE  DOWNLOADS
+  London phone    237      113%  base.rtb xhdpi.rtb
+  Berlin phone    350      166%  base.rtb de.rtb xhdpi.rtb
+
+  No variant was dropped.
+  """
+
+const small_update = """
+  DEVICE        CHANGED  KB  DOWNLOADS
+  London phone        4   1  base.patch
+  Berlin phone        4   1  base.patch
+  """
+
+const cut_list = """
+  device,qualifiers,file,bytes
+  London phone,en-GB-normal-xhdpi,base.rtb,145
+  London phone,en-GB-normal-xhdpi,xhdpi.rtb,92
+  Berlin phone,de-DE-normal-hdpi,base.rtb,145
+  """
+
+const swapped_names = """
+  number,name
+  0x00000001,label/cancel
+  0x00000002,label/pay
+  0x00000003,color/toolbar
+  0x00000004,icon/card
+  """
+
+test "update catches a forgotten option, a list that's cut short and edited names" with scenarios {
+  with_tool(() => {
+    write_file("t.txt", small_source)
+    write_file("phones.txt", "London phone = en-GB-xhdpi\nBerlin phone = de-DE-hdpi\n")
+    expect run_command("compile t.txt -o t.rtb") == CommandResult {}
+    expect run_command("split t.rtb phones.txt --hide-names -o hidden").stdout
+      == "{small_hidden_report}\n"
+    expect run_command("split t.rtb phones.txt -o plain").stdout == "{small_plain_report}\n"
+    expect run_command("update hidden plain")
+      == CommandResult { stdout: "{small_update}\n", stderr: names_are_shown }
+
+    // An update that fails has no warning.
+    write_file("plain/downloads.csv", "{cut_list}\n")
+    expect run_command("update hidden plain -o up")
+      == refusal(1, "plain/downloads.csv: {berlin_is_short}")
+    write_file("hidden/names.csv", "{swapped_names}\n")
+    expect run_command("update hidden hidden") == refusal(1, "hidden/names.csv: {foreign_names}")
+  })
+}
+
+const retired_source = """
+  0x1 label/pay
+    default = "Pay"
+  # 0x2 is kept for later
+    de = "Zahlen"
+  #0x4 icon/card
+  #  xhdpi = icon "res/xhdpi/card.png"
+  0x3 color/toolbar
+    default = #0a3d62
+  # 0x5 label/later
+  """
+
+test "compile takes a resource that's commented out whole, but not in part" with scenarios {
+  with_tool(() => {
+    write_file(
+      "slip.txt",
+      small_source.replace("0x4 icon/card", "# 0x4 icon/card\n# Retired in March.\n"),
+    )
+    expect run_command("compile slip.txt -o slip.rtb")
+      == refusal(1, "slip.txt: line 12: this variant follows icon/card, which is commented out")
+    write_file("gone.txt", retired_source)
+    expect run_command("compile gone.txt -o gone.rtb") == CommandResult {}
+  })
+}

@@ -74,6 +74,14 @@ awk 'BEGIN { print "number,name"; for (id = 0; id < 20000; id++) printf "0x%08x,
 awk -F, 'NR > 1 { print $4, "up/" $3 }' up/updates.csv | sort -u > listed
 wc -c up/* | awk '$2 != "total" && $2 != "up/updates.csv" { print $1, $2 }' | sort | cmp - listed
 
+# The last of the 10,000 devices loses its last row.
+cp -R next cut
+sed '$d' next/downloads.csv > cut/downloads.csv
+code=0
+"$PROGRAM" update pieces cut > report 2> errors || code=$?
+[ "$code" = 1 ]
+grep -q "d9999 needs $(tail -n 1 next/downloads.csv | cut -d, -f3)," errors
+
 for patch in up/*.patch; do
   piece=$(basename "$patch" .patch).rtb
   "$PROGRAM" apply "pieces/$piece" "$patch" -o "pieces/$piece"
