@@ -69,12 +69,17 @@ pub fn Release.new(rows: [Download], take files: Map<Text, List<u8>>) -> Release
     }
   }
 
-  listed = Set.of(rows.map(row => row.file))
+  assemble(rows, load_pieces(files, Set.of(rows.map(row => row.file))))
+}
+
+fn load_pieces(take files: Map<Text, List<u8>>, listed: Set<Text>) -> Map<Text, Piece> {
+  claim if succeeds {
+    every name, piece in result { is_loaded(name, piece, old files) }
+  }
+
   var pieces = Map<Text, Piece>()
   for name, contents in take files {
-    invariant if pieces.get(base_name) is some(piece) {
-      are_sound_names(piece.file.resources.names)
-    }
+    invariant every done, piece in pieces { is_loaded(done, piece, old files) }
 
     pieces[name] = load_piece(name, contents) catch fault {
       if listed.has(name) { fail fault }
@@ -84,7 +89,13 @@ pub fn Release.new(rows: [Download], take files: Map<Text, List<u8>>) -> Release
 
   split_id = pieces.get(base_name)?.file.tag?.split_id
   pieces.retain((name, piece) => listed.has(name) or piece.file.tag?.split_id == split_id)
-  assemble(rows, pieces)
+  pieces
+}
+
+spec fn is_loaded(name: Text, piece: Piece, files: Map<Text, List<u8>>) -> Bool {
+  files.get(name) == piece.contents
+    and reads_as(piece.contents, piece.file)
+    and (if name == base_name { are_sound_names(piece.file.resources.names) })
 }
 
 // This is apart from loading, since a type's claims may not rest on those of `load`.
