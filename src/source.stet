@@ -21,7 +21,7 @@ pub fn parse(text: Str) -> Table {
   var commented_out: Str? = none  // A resource whose first line is a comment just above.
   for line in written_lines(text) {
     invariant every id, name in whole.names { is_name(name) and ids.get(name) == id }
-    invariant every _, id in ids { whole.names.has(id) }
+    invariant every _, id in ids { whole.names.has(id) }  // So each reference has a named number.
     invariant if current is some(id) { whole.names.has(id) }
     invariant every entry in variant_lines { whole.names.has(entry.0) }
 
