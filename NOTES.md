@@ -83,12 +83,12 @@ None.
 - `update` exits with 2 if a download list or a piece that it names can't be read. It exits with 1 for
   a malformed list, a piece that's damaged or isn't as listed, a folder that mixes splits, or files
   that `resolve` would refuse. It then prints no report and saves nothing. It checks OLD, then NEW,
-  then the numbers, and the output folder last. Other files and missing values don't stop it.
-- A file that no row names only counts if it's a valid piece, under its own name, with the base's split
-  id. `update` looks at each file with the name of a piece that could fit a listed device, and exits
-  with 2 if it can't list the folder or read such a file. It passes over folders, pipes and links that
-  lead nowhere or out of the folder. Of the devices that lack a piece it names the first in the list,
-  with the first such piece by name.
+  then the numbers, and the output folder last. Missing values don't stop it.
+- A file that no row names is ignored, unless it's a valid piece, under its own name, with the base's
+  split id. To find out, `update` reads each file that's named as a piece which could fit a listed
+  device, and exits with 2 if it can't, or can't list the folder. It passes over folders, pipes, and
+  links that lead nowhere or out of the folder. Of the devices that lack a piece it names the first
+  in the list, with the first such piece by name.
 - A download list is malformed if `split` couldn't have written its rows: if there are none, a file
   isn't named as a piece is, or a device has a file twice, two sets of qualifiers or rows that aren't
   together.
