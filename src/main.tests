@@ -31,6 +31,22 @@ fn refusal(exit_code: u8, message: Str) -> CommandResult {
   CommandResult { exit_code, stderr: "ressplit: {message}\n" }
 }
 
+fn printed(lines: [Str]) -> CommandResult { CommandResult { stdout: "{lines.join("\n")}\n" } }
+
+// A report's lines, with one space between columns.
+fn report_lines(ran: CommandResult) -> List<Text> {
+  ran.stdout.lines().map(line => line.words().list().join(" "))
+}
+
+fn bytes_of(path: Str) -> List<u8> { read_file_bytes(path) else panic("{path} wasn't saved") }
+
+fn text_of(path: Str) -> Text { bytes_of(path).into_text() else panic("{path} isn't text") }
+
+// One device's rows in a downloads.csv or an updates.csv.
+fn rows_of(path: Str, device: Str) -> List<List<Text>> {
+  csv.rows(text_of(path), ',').filter(row => row[0] == device)
+}
+
 test "a compiled table is dumped as source text" with scenarios {
   with_tool(() => {
     expect source.parse(run_command("dump bank.rtb").stdout) == source.parse(bank)
@@ -147,10 +163,6 @@ test "split reports each device's downloads, with or without saving them" with s
 
 type DeviceList = List<SampleDevice> where 1 <= it.size <= 5
 
-fn size_of(path: Str) -> Int {
-  read_file_bytes(path)?.size else panic("{path} wasn't saved")
-}
-
 test "the report, the warnings and downloads.csv agree with the model and the saved files" (
   variants: List<SampleVariant>,
   samples: DeviceList,
@@ -164,9 +176,8 @@ test "the report, the warnings and downloads.csv agree with the model and the sa
     write_file("d.txt", expected.device_list())
     ran = run_command("split t.rtb d.txt -o out --allow-missing")
     expect ran.exit_code == 0
-    sizes = Map.of(expected.pieces(), name => (name, size_of("out/{name}")))
-    expect ran.stdout.lines().map(line => line.words().list().join(" "))
-      == expected.report(size_of("t.rtb"), sizes)
+    sizes = Map.of(expected.pieces(), name => (name, Int(bytes_of("out/{name}").size)))
+    expect report_lines(ran) == expected.report(bytes_of("t.rtb").size, sizes)
     expect ran.stderr == expected.warnings()
     expect read_file("out/downloads.csv") == expected.download_list(sizes)
   })
@@ -222,8 +233,7 @@ test "two device lists that were joined have the names that they show" with scen
   with_tool(() => {
     write_file("d.txt", "\u{feff}London = en-mdpi\n\u{feff}Paris\u{a0}= fr-mdpi\n")
     expect run_command("split bank.rtb d.txt -o out").exit_code == 0
-    rows = csv.rows(read_file("out/downloads.csv") else panic("there's no list"), ',')
-    expect rows.filter(row => row[0] == "Paris").map(row => row[2])
+    expect rows_of("out/downloads.csv", "Paris").map(row => row[2])
       == ["base.rtb", "fr.rtb", "mdpi.rtb"]
     write_file("d.txt", "\u{feff}Paris = fr-mdpi\n\u{feff}Paris = fr-hdpi\n")
     expect run_command("split bank.rtb d.txt")
@@ -292,9 +302,8 @@ test "the files that downloads.csv lists resolve as the whole table does" (
     write_file("d.txt", "d0 = {qualifiers[0]}\nd1 = {qualifiers[1]}\nd2 = {qualifiers[2]}")
     expect run_command("compile t.txt -o t.rtb").exit_code == 0
     expect run_command("split t.rtb d.txt -o out --allow-missing").exit_code == 0
-    rows = csv.rows(read_file("out/downloads.csv") else panic("there's no list"), ',')
     for at, device in qualifiers {
-      files = rows.filter(row => row[0] == "d{at}").map(row => "out/{row[2]}").join(" ")
+      files = rows_of("out/downloads.csv", "d{at}").map(row => "out/{row[2]}").join(" ")
       from_whole = run_command("resolve -d {device} t.rtb")
       expect from_whole.exit_code == 0
       expect run_command("resolve -d {device} {files}") == from_whole
@@ -361,7 +370,7 @@ test "resolve takes pieces in any order, twice, or from a repeat of the split" w
 test "resolve refuses a piece that uses a number which its base doesn't name" with scenarios {
   with_tool(() => {
     expect run_command("split bank.rtb devices.txt -o out").exit_code == 0
-    var piece = table_file.load(read_file_bytes("out/fr.rtb") else panic("there's no piece"))
+    var piece = table_file.load(bytes_of("out/fr.rtb"))
     piece.resources.put(0x7f010001, parse_config("fr"), :reference(9))
     write_file("out/fr.rtb", table_file.encode(piece.tag, piece.resources))
     expect run_command("resolve -d fr-mdpi out/base.rtb out/fr.rtb")
@@ -418,8 +427,6 @@ fn with_regional_table(scene: fn()) {
     scene()
   })
 }
-
-fn printed(lines: [Str]) -> CommandResult { CommandResult { stdout: "{lines.join("\n")}\n" } }
 
 test "a phone in Mexico gets Latin America's variants, and one in the US doesn't" with scenarios {
   with_regional_table(() => {
@@ -533,8 +540,6 @@ test "split --allow-missing ships the gaps, and resolve gives their reasons" wit
 }
 
 // ## Patches
-
-fn bytes_of(path: Str) -> List<u8> { read_file_bytes(path) else panic("{path} wasn't saved") }
 
 // Runs a test's commands on a machine that has the example split into old/, a next release of it in
 // new/, and the patch between their French pieces.
@@ -781,7 +786,7 @@ const berlin_is_short = "Berlin phone needs de.rtb, but isn't given it"
 
 test "update refuses a download list that has lost its last rows" with scenarios {
   with_patch(() => {
-    list = read_file("new/downloads.csv") else panic("there's no list")
+    list = text_of("new/downloads.csv")
     write_file("new/downloads.csv", list.cut_text("Berlin phone,de-DE-normal-hdpi,de.rtb").0)
     expect_new_is_refused(refusal(1, "new/downloads.csv: {berlin_is_short}"))
   })
@@ -789,7 +794,7 @@ test "update refuses a download list that has lost its last rows" with scenarios
 
 // Takes the German piece out of new/'s list, which leaves no row that names it.
 fn lose_german_row() {
-  list = read_file("new/downloads.csv") else panic("there's no list")
+  list = text_of("new/downloads.csv")
   write_file("new/downloads.csv", list.lines().filter(row => not row.contains("de.rtb")).join("\n"))
 }
 
@@ -870,10 +875,6 @@ fn split_into(folder: Str, whole: Table, samples: [SampleDevice?], hides_names: 
   expect run_command("split t.rtb d.txt -o {folder} --allow-missing{option}").exit_code == 0
 }
 
-fn rows_of(path: Str, device: Str) -> List<List<Text>> {
-  csv.rows(read_file(path) else panic("there's no list"), ',').filter(row => row[0] == device)
-}
-
 fn files_of(folder: Str, device: Str) -> Map<Text, List<u8>> {
   rows = rows_of("{folder}/downloads.csv", device)
   Map.of(rows, row => (row[2], bytes_of("{folder}/{row[2]}")))
@@ -885,7 +886,8 @@ fn resolved_lines(folder: Str, device: Str) -> Set<Text> {
   Set.of(run_command("resolve -d {rows[0][1]} {files}").stdout.lines().map(line => "{line}"))
 }
 
-// The CHANGED column, in the ticket's words.
+// The CHANGED column, which counts the resources for which `resolve` prints another line than
+// before.
 fn changed_on(device: Str) -> Text {
   if files_of("old", device).is_empty() { return "new" }
   before = resolved_lines("old", device)
@@ -904,7 +906,7 @@ fn follow_rows(device: Str) -> Text {
   for at, row in rows {
     (action, file, piece) = (row[1], row[2], pieces[at])
     expect (action == "keep") == (held.get(piece) == wanted.get(piece))
-    size = if action is "patch" | "download" { size_of("up/{file}") } else { 0 }
+    size = if action is "patch" | "download" { bytes_of("up/{file}").size } else { 0 }
     expect row[3] == "{size}"
     if size > 0 { fetched.push(file) }
     total += size
@@ -959,7 +961,7 @@ test "a device that follows its rows has its new files, and the report agrees wi
 
     if hides_names == [true, false] { warnings.add(names_are_shown) }
     expect ran.exit_code == 0 and ran.stderr == warnings
-    expect ran.stdout.lines().map(line => line.words().list().join(" ")) == lines
+    expect report_lines(ran) == lines
   })
 }
 
@@ -1162,9 +1164,8 @@ test "hiding changes the base's names and its size in the lists, and nothing els
     expect run_command("split t.rtb d.txt -o named --allow-missing").exit_code == 0
     ran = run_command("split t.rtb d.txt -o out --allow-missing --hide-names")
     expect ran.exit_code == 0 and ran.stderr == expected.warnings()
-    sizes = Map.of(expected.pieces(), name => (name, size_of("out/{name}")))
-    expect ran.stdout.lines().map(line => line.words().list().join(" "))
-      == expected.report(size_of("t.rtb"), sizes)
+    sizes = Map.of(expected.pieces(), name => (name, Int(bytes_of("out/{name}").size)))
+    expect report_lines(ran) == expected.report(bytes_of("t.rtb").size, sizes)
     expect read_file("out/downloads.csv") == expected.download_list(sizes)
     for name in expected.pieces()[1..] { expect bytes_of("out/{name}") == bytes_of("named/{name}") }
 
