@@ -12,19 +12,55 @@ import server/scenarios {
 }
 
 const bank: Str = embed "../example/bank.txt"
-const device_list: Str = embed "../example/devices.txt"
+const example_devices: Str = embed "../example/devices.txt"
 
 // Runs a test's commands on a machine that has the example, compiled as bank.rtb.
 fn with_tool(scene: fn()) {
   scenarios.run(
     main,
     autostart: false,
-    files: [("bank.txt", bank), ("devices.txt", device_list)],
+    files: [("bank.txt", bank), ("devices.txt", example_devices)],
     () => {
       expect run_command("compile bank.txt -o bank.rtb") == CommandResult {}
       scene()
     },
   )
+}
+
+// Compiles a source as NAME.rtb.
+fn compile_table(name: Str, text: Str) {
+  write_file("{name}.txt", text)
+  expect run_command("compile {name}.txt -o {name}.rtb") == CommandResult {}
+}
+
+// Saves any table as NAME.rtb, even one that no source would give.
+fn write_table(name: Str, whole: Table) { write_file("{name}.rtb", table_file.encode(none, whole)) }
+
+// Splits NAME.rtb into the folder NAME.
+fn split_release(name: Str, device_list: Str, hides_names: Bool) {
+  write_file("d.txt", device_list)
+  option = if hides_names { " --hide-names" } else { "" }
+  expect run_command("split {name}.rtb d.txt -o {name} --allow-missing{option}").exit_code == 0
+}
+
+// Compiles a source as NAME.rtb, and splits that into the folder NAME.
+fn make_release(
+  name: Str,
+  text: Str,
+  device_list: Str = example_devices,
+  hides_names: Bool = false,
+) {
+  compile_table(name, text)
+  split_release(name, device_list, hides_names)
+}
+
+// Runs a test's commands on a machine that has the example in old/, and its next release in new/.
+fn with_releases(scene: fn()) {
+  with_tool(() => {
+    make_release("old", bank)
+    make_release("new", bank.replace("Bon retour", "Bon Retour"))
+    scene()
+  })
 }
 
 fn refusal(exit_code: u8, message: Str) -> CommandResult {
@@ -95,16 +131,16 @@ test "no command accepts a table that isn't sound" with scenarios {
   with_tool(() => {
     var whole = table_of([])
     whole.put(9, unqualified, :reference(8))
-    write_file("t.rtb", table_file.encode(none, whole))
+    write_table("t", whole)
     expect run_command(command) == refusal(1, "t.rtb: 0x00000009 is used, but has no name")
     whole.names[9] = "r9"
-    write_file("t.rtb", table_file.encode(none, whole))
+    write_table("t", whole)
     expect run_command(command) == refusal(1, "t.rtb: 0x00000008 is used, but has no name")
     whole.names[8] = "r9"
-    write_file("t.rtb", table_file.encode(none, whole))
+    write_table("t", whole)
     expect run_command(command) == refusal(1, "t.rtb: two resources are named r9")
     whole.names[8] = "\u{1b}[2J"
-    write_file("t.rtb", table_file.encode(none, whole))
+    write_table("t", whole)
     expect run_command(command) == refusal(1, "t.rtb: 0x00000008 has an invalid name")
     expect read_file("out/downloads.csv") is none
   })
@@ -172,7 +208,7 @@ test "the report, the warnings and downloads.csv agree with the model and the sa
   whole.put(0, parse_config("fr"), :label("x".repeat(label_size)))
   expected = Expected { whole, devices: samples.map(sample => sample.device()) }
   with_tool(() => {
-    write_file("t.rtb", table_file.encode(none, whole))
+    write_table("t", whole)
     write_file("d.txt", expected.device_list())
     ran = run_command("split t.rtb d.txt -o out --allow-missing")
     expect ran.exit_code == 0
@@ -198,7 +234,7 @@ test "split fails just when the model leaves a listed device without a value" (
 
   expected = Expected { whole, devices: samples.map(sample => sample.device()) }
   with_tool(() => {
-    write_file("t.rtb", table_file.encode(none, whole))
+    write_table("t", whole)
     write_file("d.txt", expected.device_list())
     allowed = run_command("split t.rtb d.txt -o allowed --allow-missing")
     expect allowed.exit_code == 0 and allowed.stderr == expected.warnings()
@@ -218,7 +254,7 @@ test "split fails just when the model leaves a listed device without a value" (
 
 test "split refuses a piece, and a device list that's wrong or empty" with scenarios {
   with_tool(() => {
-    expect run_command("split bank.rtb devices.txt -o out").exit_code == 0
+    make_release("out", bank)
     expect run_command("split out/base.rtb devices.txt")
       == refusal(1, "out/base.rtb: this is a piece, and not a whole table")
     expect run_command("split bank.rtb bank.txt")
@@ -251,8 +287,7 @@ test "split leaves a folder that's in use alone" with scenarios {
 
 test "split --allow-missing warns of a resource that a device can't resolve" with scenarios {
   with_tool(() => {
-    write_file("gap.txt", "0x1 a\nfr = #000000\nen = #ffffff")
-    _ = run_command("compile gap.txt -o gap.rtb")
+    compile_table("gap", "0x1 a\nfr = #000000\nen = #ffffff")
     ran = run_command("split gap.rtb devices.txt --allow-missing")
     expect ran.exit_code == 0
     expect ran.stderr
@@ -298,9 +333,8 @@ test "the files that downloads.csv lists resolve as the whole table does" (
 ) with scenarios {
   qualifiers = samples.map(sample => device_text(sample.device()))
   with_tool(() => {
-    write_file("t.txt", listing.source_text(table_of(variants)))
+    compile_table("t", listing.source_text(table_of(variants)))
     write_file("d.txt", "d0 = {qualifiers[0]}\nd1 = {qualifiers[1]}\nd2 = {qualifiers[2]}")
-    expect run_command("compile t.txt -o t.rtb").exit_code == 0
     expect run_command("split t.rtb d.txt -o out --allow-missing").exit_code == 0
     for at, device in qualifiers {
       files = rows_of("out/downloads.csv", "d{at}").map(row => "out/{row[2]}").join(" ")
@@ -313,9 +347,8 @@ test "the files that downloads.csv lists resolve as the whole table does" (
 
 test "resolve refuses files that don't belong together, and half a device" with scenarios {
   with_tool(() => {
-    write_file("paris.txt", "Paris = fr-FR-mdpi")
-    _ = run_command("split bank.rtb devices.txt -o a")
-    _ = run_command("split bank.rtb paris.txt -o b")
+    make_release("a", bank)
+    make_release("b", bank, "Paris = fr-FR-mdpi")
     expect run_command("resolve -d fr-mdpi a/base.rtb b/fr.rtb")
       == refusal(1, "these pieces come from different splits")
     expect run_command("resolve -d fr-mdpi a/fr.rtb")
@@ -328,30 +361,25 @@ test "resolve refuses files that don't belong together, and half a device" with 
 }
 
 test "resolve refuses pieces of two tables, even if they differ by one letter" with scenarios {
-  with_tool(() => {
-    write_file("next.txt", bank.replace("Bon retour", "Bon Retour"))
-    expect run_command("compile next.txt -o next.rtb").exit_code == 0
-    expect run_command("split bank.rtb devices.txt -o a").exit_code == 0
-    expect run_command("split next.rtb devices.txt -o b").exit_code == 0
+  with_releases(() => {
     for files in [
-      "a/base.rtb b/fr.rtb",
-      "b/fr.rtb a/base.rtb",
-      "a/base.rtb a/fr.rtb b/xxhdpi.rtb",
-      "a/base.rtb b/base.rtb",
+      "old/base.rtb new/fr.rtb",
+      "new/fr.rtb old/base.rtb",
+      "old/base.rtb old/fr.rtb new/xxhdpi.rtb",
+      "old/base.rtb new/base.rtb",
     ] {
       expect run_command("resolve -d fr-mdpi {files}")
         == refusal(1, "these pieces come from different splits")
     }
 
-    expect run_command("resolve -d fr-mdpi bank.rtb next.rtb")
+    expect run_command("resolve -d fr-mdpi old.rtb new.rtb")
       == refusal(1, "a whole table can't be combined with other files")
   })
 }
 
 test "resolve takes pieces in any order, twice, or from a repeat of the split" with scenarios {
   with_tool(() => {
-    expect run_command("split bank.rtb devices.txt -o a").exit_code == 0
-    expect run_command("split bank.rtb devices.txt -o b").exit_code == 0
+    for folder in ["a", "b"] { make_release(folder, bank) }
     from_whole = run_command("resolve -d fr-FR-420dpi bank.rtb")
     expect from_whole.stdout.contains("Bon retour")
     for files in [
@@ -369,7 +397,7 @@ test "resolve takes pieces in any order, twice, or from a repeat of the split" w
 
 test "resolve refuses a piece that uses a number which its base doesn't name" with scenarios {
   with_tool(() => {
-    expect run_command("split bank.rtb devices.txt -o out").exit_code == 0
+    make_release("out", bank)
     var piece = table_file.load(bytes_of("out/fr.rtb"))
     piece.resources.put(0x7f010001, parse_config("fr"), :reference(9))
     write_file("out/fr.rtb", table_file.encode(piece.tag, piece.resources))
@@ -420,10 +448,9 @@ const mixed_devices = """
 // Runs a test's commands on a machine that also has `regional`, compiled as t.rtb.
 fn with_regional_table(scene: fn()) {
   with_tool(() => {
-    write_file("t.txt", regional)
+    compile_table("t", regional)
     write_file("spanish.txt", spanish_devices)
     write_file("mixed.txt", mixed_devices)
-    expect run_command("compile t.txt -o t.rtb") == CommandResult {}
     scene()
   })
 }
@@ -541,14 +568,9 @@ test "split --allow-missing ships the gaps, and resolve gives their reasons" wit
 
 // ## Patches
 
-// Runs a test's commands on a machine that has the example split into old/, a next release of it in
-// new/, and the patch between their French pieces.
+// Runs a test's commands on a machine that also has the patch between the releases' French pieces.
 fn with_patch(scene: fn()) {
-  with_tool(() => {
-    write_file("next.txt", bank.replace("Bon retour", "Bon Retour"))
-    expect run_command("compile next.txt -o next.rtb").exit_code == 0
-    expect run_command("split bank.rtb devices.txt -o old").exit_code == 0
-    expect run_command("split next.rtb devices.txt -o new").exit_code == 0
+  with_releases(() => {
     patch = patch_file.make(bytes_of("old/fr.rtb"), bytes_of("new/fr.rtb"))
     write_file("fr.patch", patch else panic("there's no patch"))
     scene()
@@ -701,17 +723,24 @@ fn second_release() -> Text {
     .replace("Deposit a cheque", "Save")
 }
 
-// Runs a test's commands on a machine that has two releases, split into old/ and new/.
-fn with_releases(scene: fn()) {
+test "split reports a release that has every default without a warning" with scenarios {
+  (text, device_list, report) = each(
+    ("{first_release}", first_devices, first_report),
+    (second_release(), second_devices, second_report),
+  )
+
   with_tool(() => {
-    write_file("v1.txt", first_release)
-    write_file("v2.txt", second_release())
-    write_file("d1.txt", first_devices)
-    write_file("d2.txt", second_devices)
-    expect run_command("compile v1.txt -o v1.rtb") == CommandResult {}
-    expect run_command("compile v2.txt -o v2.rtb") == CommandResult {}
-    expect run_command("split v1.rtb d1.txt -o old") == printed([first_report])
-    expect run_command("split v2.rtb d2.txt -o new") == printed([second_report])
+    compile_table("t", text)
+    write_file("d.txt", device_list)
+    expect run_command("split t.rtb d.txt -o out") == printed([report])
+  })
+}
+
+// Runs a test's commands on two releases that differ in both their resources and their devices.
+fn with_changed_devices(scene: fn()) {
+  with_tool(() => {
+    make_release("old", first_release, first_devices)
+    make_release("new", second_release(), second_devices)
     scene()
   })
 }
@@ -726,7 +755,7 @@ const second_update = """
   """
 
 test "update reports what each device fetches, and its patches give the new values" with scenarios {
-  with_releases(() => {
+  with_changed_devices(() => {
     expected = CommandResult {
       stdout: "{second_update}\n",
       stderr: "ressplit: warning: Berlin phone is no longer listed\n",
@@ -759,23 +788,23 @@ fn expect_new_is_refused(expected: CommandResult) {
 
 test "update refuses a folder whose list or piece is missing" with scenarios {
   name = each("downloads.csv", "es.rtb")
-  with_releases(() => {
+  with_changed_devices(() => {
     remove_file("new/{name}")
     expect_new_is_refused(refusal(2, "\"new/{name}\": no such file or folder"))
   })
 }
 
 test "update says which file is wrong, and ignores those that aren't listed" with scenarios {
-  with_releases(() => {
+  with_changed_devices(() => {
     write_file("new/de.rtb", "not a piece")
     expect run_command("update old new").exit_code == 0
     write_file("new/xhdpi.rtb", bytes_of("old/xhdpi.rtb"))
     expect_new_is_refused(refusal(1, "new: these pieces come from different splits"))
     write_file("new/es.rtb", bytes_of("new/es.rtb")[..100])
     expect_new_is_refused(refusal(1, "new/es.rtb: this table is damaged or incomplete"))
-    write_file("new/downloads.csv", "device,qualifiers,file,bytes\na,fr-mdpi,../v1.rtb,1719\n")
+    write_file("new/downloads.csv", "device,qualifiers,file,bytes\na,fr-mdpi,../old.rtb,1719\n")
     expect_new_is_refused(
-      refusal(1, "new/downloads.csv: line 2: '../v1.rtb' isn't the name of a piece")
+      refusal(1, "new/downloads.csv: line 2: '../old.rtb' isn't the name of a piece")
     )
     write_file("new/downloads.csv", [0xff])
     expect_new_is_refused(refusal(1, "new/downloads.csv: this isn't UTF-8 text"))
@@ -785,7 +814,7 @@ test "update says which file is wrong, and ignores those that aren't listed" wit
 const berlin_is_short = "Berlin phone needs de.rtb, but isn't given it"
 
 test "update refuses a download list that has lost its last rows" with scenarios {
-  with_patch(() => {
+  with_releases(() => {
     list = text_of("new/downloads.csv")
     write_file("new/downloads.csv", list.cut_text("Berlin phone,de-DE-normal-hdpi,de.rtb").0)
     expect_new_is_refused(refusal(1, "new/downloads.csv: {berlin_is_short}"))
@@ -799,8 +828,8 @@ fn lose_german_row() {
 }
 
 test "a file that no row names only counts if it's that piece, of the same split" with scenarios {
-  other = each("old/de.rtb", "new/fr.rtb", "next.rtb", "bank.txt")
-  with_patch(() => {
+  other = each("old/de.rtb", "new/fr.rtb", "new.rtb", "bank.txt")
+  with_releases(() => {
     lose_german_row()
     write_file("new/de.rtb.bak", bytes_of("new/de.rtb"))
     expect_new_is_refused(refusal(1, "new/downloads.csv: {berlin_is_short}"))
@@ -812,7 +841,7 @@ test "a file that no row names only counts if it's that piece, of the same split
 
 test "an unlisted file that can't be read only stops update if a device could need it"
     with scenarios {
-  with_patch(() => {
+  with_releases(() => {
     write_file("new/it.rtb", "not a piece")
     main_host().edit_disk(disk => disk.denied.push("new/it.rtb"))
     expect run_command("update old new").exit_code == 0
@@ -824,11 +853,9 @@ test "an unlisted file that can't be read only stops update if a device could ne
 
 test "update names each resource that was renumbered, and does nothing else" with scenarios {
   out = each("", " -o up", " -o new")
-  with_releases(() => {
+  with_changed_devices(() => {
     renumbered = first_release.replace("0x1 ", "0x5 ").replace("label/title", "label/send")
-    write_file("v3.txt", renumbered)
-    expect run_command("compile v3.txt -o v3.rtb").exit_code == 0
-    expect run_command("split v3.rtb d2.txt -o third").exit_code == 0
+    make_release("third", renumbered, second_devices)
     expect run_command("update old third{out}") == CommandResult {
       exit_code: 1,
       stderr: "ressplit: label/pay was 0x00000001 and is now 0x00000005\n"
@@ -840,14 +867,14 @@ test "update names each resource that was renumbered, and does nothing else" wit
 }
 
 test "update leaves a folder that's in use alone" with scenarios {
-  with_releases(() => {
+  with_changed_devices(() => {
     expect run_command("update old new -o old") == refusal(3, "old: it already exists")
     expect read_file("old/updates.csv") is none
   })
 }
 
 test "whatever fails, all of an update is saved or none" with scenarios {
-  with_patch(
+  with_releases(
     () => check_all_or_nothing(
       "update old new -o up",
       reads: ["apply old/base.rtb up/base.patch -o x", "apply old/fr.rtb up/fr.patch -o x"],
@@ -857,22 +884,19 @@ test "whatever fails, all of an update is saved or none" with scenarios {
 }
 
 test "two updates into one folder don't mix their files" with scenarios {
-  with_patch(() => {
+  with_releases(() => {
     check_concurrent("update old new -o up", "update new old -o up", busy: ["in progress"])
   })
 }
 
-// Splits a table into a folder, for the devices that aren't none. Each is named by its position.
-fn split_into(folder: Str, whole: Table, samples: [SampleDevice?], hides_names: Bool) {
+// Lists the devices that aren't none, each named by its position.
+fn device_list_of(samples: [SampleDevice?]) -> Text {
   var list = ""
   for at, sample in samples {
     if sample is some(listed) { list.add("d{at} = {device_text(listed.device())}\n") }
   }
 
-  write_file("t.rtb", table_file.encode(none, whole))
-  write_file("d.txt", list)
-  option = if hides_names { " --hide-names" } else { "" }
-  expect run_command("split t.rtb d.txt -o {folder} --allow-missing{option}").exit_code == 0
+  list
 }
 
 fn files_of(folder: Str, device: Str) -> Map<Text, List<u8>> {
@@ -947,8 +971,10 @@ test "a device that follows its rows has its new files, and the report agrees wi
   old_list = [some(steady)].list() + old_others
   new_list = [some(steady)].list() + (new_others else old_others)
   with_tool(() => {
-    split_into("old", tables[0], old_list, hides_names[0])
-    split_into("new", tables[1], new_list, hides_names[1])
+    write_table("old", tables[0])
+    write_table("new", tables[1])
+    split_release("old", device_list_of(old_list), hides_names[0])
+    split_release("new", device_list_of(new_list), hides_names[1])
     ran = run_command("update old new -o up")
     var lines: List<Text> = ["DEVICE CHANGED KB DOWNLOADS"], warnings = ""
     for at in 0..3 {
@@ -980,7 +1006,11 @@ test "whichever rows are lost, update refuses just the lists that leave a device
 ) with scenarios {
   whole = table_of(variants)
   with_tool(() => {
-    for folder in ["old", "new"] { split_into(folder, whole, samples.map(s => some(s)), false) }
+    for folder in ["old", "new"] {
+      write_table(folder, whole)
+      split_release(folder, device_list_of(samples.map(sample => some(sample))), hides_names: false)
+    }
+
     var rows = List<List<Text>>()
     for at in 0..3 {
       if at == 0 or not is_unlisted[at - 1] { rows.append(rows_of("new/downloads.csv", "d{at}")) }
@@ -1085,9 +1115,8 @@ const hidden_base = """
 // Runs a test's commands on a machine that has `secret_source`, compiled as v1.rtb.
 fn with_secrets(scene: fn()) {
   with_tool(() => {
-    write_file("v1.txt", secret_source)
+    compile_table("v1", secret_source)
     write_file("phones.txt", "London phone = en-GB-xhdpi\nParis phone = fr-FR-xhdpi\n")
-    expect run_command("compile v1.txt -o v1.rtb") == CommandResult {}
     scene()
   })
 }
@@ -1159,7 +1188,7 @@ test "hiding changes the base's names and its size in the lists, and nothing els
 ) with scenarios {
   expected = Expected { whole: table_of(variants), devices: samples.map(sample => sample.device()) }
   with_tool(() => {
-    write_file("t.rtb", table_file.encode(none, expected.whole))
+    write_table("t", expected.whole)
     write_file("d.txt", expected.device_list())
     expect run_command("split t.rtb d.txt -o named --allow-missing").exit_code == 0
     ran = run_command("split t.rtb d.txt -o out --allow-missing --hide-names")
@@ -1200,8 +1229,7 @@ const hidden_update = """
 test "update patches one hidden release to the next, and saves no list of names" with scenarios {
   with_secrets(() => {
     added = "\n0x7f01000b label/joint_account_pilot\n  default = \"Share\"\n"
-    write_file("v2.txt", secret_source.replace(`"Payer"`, `"Payer maintenant"`) + added)
-    expect run_command("compile v2.txt -o v2.rtb") == CommandResult {}
+    compile_table("v2", secret_source.replace(`"Payer"`, `"Payer maintenant"`) + added)
     expect run_command("split v1.rtb phones.txt --hide-names -o old").exit_code == 0
     expect run_command("split v2.rtb phones.txt -o new --hide-names").stdout
       == "{next_hidden_report}\n"
@@ -1212,18 +1240,11 @@ test "update patches one hidden release to the next, and saves no list of names"
   })
 }
 
-// Compiles a source and splits it into a folder, for the example's devices.
-fn release_into(folder: Str, text: Str, option: Str) {
-  write_file("t.txt", text)
-  expect run_command("compile t.txt -o t.rtb") == CommandResult {}
-  expect run_command("split t.rtb devices.txt --allow-missing -o {folder}{option}").exit_code == 0
-}
-
 test "update checks numbers by the real names, whichever release hides them" with scenarios {
-  (old_option, new_option) = (each("", " --hide-names"), each("", " --hide-names"))
+  (old_hides, new_hides) = (each(false, true), each(false, true))
   with_tool(() => {
-    release_into("old", "0x1 label/pay\n0x2 label/title\n0x3 label/fee", old_option)
-    release_into("new", "0x5 label/pay\n0x2 label/send\n0x3 label/fee", new_option)
+    make_release("old", "0x1 label/pay\n0x2 label/title\n0x3 label/fee", hides_names: old_hides)
+    make_release("new", "0x5 label/pay\n0x2 label/send\n0x3 label/fee", hides_names: new_hides)
     expect run_command("update old new -o up") == CommandResult {
       exit_code: 1,
       stderr: "ressplit: label/pay was 0x00000001 and is now 0x00000005\n"
@@ -1238,8 +1259,8 @@ test "starting to hide names changes each line that shows one, and only the base
   // The last two keep their names, but one of them says that `a` is missing.
   text = "0x1 a\n0x2 r00000002\ndefault = @a\n0x3 r00000003\nfr = #000000"
   with_tool(() => {
-    release_into("old", text, "")
-    release_into("new", text, " --hide-names")
+    make_release("old", text)
+    make_release("new", text, hides_names: true)
     ran = run_command("update old new -o up")
     expect ran.exit_code == 0
       and ran.stdout.lines()[2].words().list()[..3] == ["Paris", "phone", "2"]
@@ -1250,8 +1271,8 @@ test "starting to hide names changes each line that shows one, and only the base
 
 test "update refuses hidden names whose list is damaged, unreadable or missing" with scenarios {
   with_tool(() => {
-    release_into("old", "0x1 a\n0x2 b", " --hide-names")
-    release_into("new", "0x1 b\n0x2 a", " --hide-names")
+    make_release("old", "0x1 a\n0x2 b", hides_names: true)
+    make_release("new", "0x1 b\n0x2 a", hides_names: true)
     write_file("new/names.csv", "number,name\n0x00000001,a\n")
     expect_new_is_refused(refusal(1, "new/names.csv: line 3: expected 0x00000002 and its name"))
     write_file("new/names.csv", [0xff])
@@ -1273,11 +1294,11 @@ const needs_names = "the names are hidden, so numbers can't be checked without n
 
 test "a lost names.csv is reported alone, for the first folder that lacks it" with scenarios {
   with_tool(() => {
-    release_into("old", bank, "")
-    release_into("new", bank, " --hide-names")
+    make_release("old", bank)
+    make_release("new", bank, hides_names: true)
     remove_file("new/names.csv")
     expect_new_is_refused(refusal(1, "new: {needs_names}"))
-    release_into("third", bank, " --hide-names")
+    make_release("third", bank, hides_names: true)
     remove_file("third/names.csv")
     expect run_command("update third new") == refusal(1, "third: {needs_names}")
   })
@@ -1285,8 +1306,8 @@ test "a lost names.csv is reported alone, for the first folder that lacks it" wi
 
 test "a table whose real names all look hidden needs the option to be updated" with scenarios {
   with_tool(() => {
-    release_into("old", "0x1 r00000001", " --hide-names")
-    release_into("new", "0x1 r00000001", "")
+    make_release("old", "0x1 r00000001", hides_names: true)
+    make_release("new", "0x1 r00000001")
     expect_new_is_refused(refusal(1, "new: {needs_names}"))
     expect bytes_of("old/base.rtb") == bytes_of("new/base.rtb")
     expect run_command("update old old").exit_code == 0
@@ -1296,8 +1317,8 @@ test "a table whose real names all look hidden needs the option to be updated" w
 test "update ignores names.csv unless every name in the base looks hidden" with scenarios {
   text = each("", "0x1 a", "0x1 r00000001\n0x2 b")
   with_tool(() => {
-    release_into("old", text, "")
-    release_into("new", text, "")
+    make_release("old", text)
+    make_release("new", text)
     write_file("new/names.csv", "not a list")
     expect run_command("update old new").exit_code == 0
   })
@@ -1307,8 +1328,8 @@ const foreign_names = "this isn't the list that was saved with these pieces"
 
 test "update refuses another release's names.csv, which would hide swapped numbers" with scenarios {
   with_tool(() => {
-    release_into("old", "0x1 label/pay\n0x2 label/cancel", " --hide-names")
-    release_into("new", "0x2 label/pay\n0x1 label/cancel", " --hide-names")
+    make_release("old", "0x1 label/pay\n0x2 label/cancel", hides_names: true)
+    make_release("new", "0x2 label/pay\n0x1 label/cancel", hides_names: true)
     write_file("new/names.csv", bytes_of("old/names.csv"))
     expect_new_is_refused(refusal(1, "new/names.csv: {foreign_names}"))
   })
@@ -1317,7 +1338,7 @@ test "update refuses another release's names.csv, which would hide swapped numbe
 test "names.csv needs its checksum, which goes by its rows and not its line endings"
     with scenarios {
   with_tool(() => {
-    for folder in ["old", "new"] { release_into(folder, "0x1 a\n0x2 b", " --hide-names") }
+    for folder in ["old", "new"] { make_release(folder, "0x1 a\n0x2 b", hides_names: true) }
 
     // Folders that this build saved have to stay valid.
     expect read_file("new/names.crc") == "b5ad05adbd62ad33\n"
@@ -1365,9 +1386,9 @@ test "whichever lists of names it finds, update only accepts each release's own"
   with_tool(() => {
     var foreign = List<Text>()
     for at, folder in ["old", "new"] {
-      release_into(folder, namings[at].source, " --hide-names")
+      make_release(folder, namings[at].source, hides_names: true)
       mix_up = mix_ups[at] else continue
-      release_into("donor{at}", mix_up.donor.source, " --hide-names")
+      make_release("donor{at}", mix_up.donor.source, hides_names: true)
       for name in private_files("donor{at}") {
         if mix_up.copies_all or name == "names.csv" {
           write_file("{folder}/{name}", bytes_of("donor{at}/{name}"))
@@ -1394,8 +1415,8 @@ const names_are_shown =
 
 test "update warns if the new release gives away names that the old one hid" with scenarios {
   with_tool(() => {
-    release_into("old", bank, " --hide-names")
-    release_into("new", bank, "")
+    make_release("old", bank, hides_names: true)
+    make_release("new", bank)
     ran = run_command("update old new -o up")
     expect ran.exit_code == 0 and ran.stderr == names_are_shown
   })
@@ -1404,12 +1425,12 @@ test "update warns if the new release gives away names that the old one hid" wit
 test "update warns just when devices that had no real name are sent one" with scenarios {
   // No resources, names that look hidden already, and some or all that don't.
   text = each("", "0x1 r00000001", "0x1 r00000001\n0x2 b", "0x2 b")
-  (old_option, new_option) = (each("", " --hide-names"), each("", " --hide-names"))
+  (old_hides, new_hides) = (each(false, true), each(false, true))
   with_tool(() => {
-    release_into("old", "0x2 b\n0x3 c", old_option)
-    release_into("new", text, new_option)
+    make_release("old", "0x2 b\n0x3 c", hides_names: old_hides)
+    make_release("new", text, hides_names: new_hides)
     ran = run_command("update old new")
-    if text == "0x1 r00000001" and new_option == "" {
+    if text == "0x1 r00000001" and not new_hides {
       expect ran == refusal(1, "new: {needs_names}")
       return
     }
@@ -1489,9 +1510,8 @@ const swapped_names = """
 
 test "update catches a forgotten option, a list that's cut short and edited names" with scenarios {
   with_tool(() => {
-    write_file("t.txt", small_source)
+    compile_table("t", small_source)
     write_file("phones.txt", "London phone = en-GB-xhdpi\nBerlin phone = de-DE-hdpi\n")
-    expect run_command("compile t.txt -o t.rtb") == CommandResult {}
     expect run_command("split t.rtb phones.txt --hide-names -o hidden").stdout
       == "{small_hidden_report}\n"
     expect run_command("split t.rtb phones.txt -o plain").stdout == "{small_plain_report}\n"
