@@ -1,5 +1,6 @@
-// These tests run the real main on a simulated machine.
+// The helpers that run the real main on a simulated machine. Each command's tests are in commands/.
 import csv
+import ./commands/sources { small_source }
 import ./config { Config, Device, unqualified }
 import ./model { chosen_config }
 import ./qualifiers { device_text, parse_config }
@@ -11,11 +12,11 @@ import server/scenarios {
   remove_file, run_command, write_file,
 }
 
-const bank: Str = embed "../example/bank.txt"
+pub const bank: Str = embed "../example/bank.txt"
 const example_devices: Str = embed "../example/devices.txt"
 
 // Runs a test's commands on a machine that has the example, compiled as bank.rtb.
-fn with_tool(scene: fn()) {
+pub fn with_tool(scene: fn()) {
   scenarios.run(
     main,
     autostart: false,
@@ -28,23 +29,25 @@ fn with_tool(scene: fn()) {
 }
 
 // Compiles a source as NAME.rtb.
-fn compile_table(name: Str, text: Str) {
+pub fn compile_table(name: Str, text: Str) {
   write_file("{name}.txt", text)
   expect run_command("compile {name}.txt -o {name}.rtb") == CommandResult {}
 }
 
 // Saves any table as NAME.rtb, even one that no source would give.
-fn write_table(name: Str, whole: Table) { write_file("{name}.rtb", table_file.encode(none, whole)) }
+pub fn write_table(name: Str, whole: Table) {
+  write_file("{name}.rtb", table_file.encode(none, whole))
+}
 
 // Splits NAME.rtb into the folder NAME.
-fn split_release(name: Str, device_list: Str, hides_names: Bool) {
+pub fn split_release(name: Str, device_list: Str, hides_names: Bool) {
   write_file("d.txt", device_list)
   option = if hides_names { " --hide-names" } else { "" }
   expect run_command("split {name}.rtb d.txt -o {name} --allow-missing{option}").exit_code == 0
 }
 
 // Compiles a source as NAME.rtb, and splits that into the folder NAME.
-fn make_release(
+pub fn make_release(
   name: Str,
   text: Str,
   device_list: Str = example_devices,
@@ -55,7 +58,7 @@ fn make_release(
 }
 
 // Runs a test's commands on a machine that has the example in old/, and its next release in new/.
-fn with_releases(scene: fn()) {
+pub fn with_releases(scene: fn()) {
   with_tool(() => {
     make_release("old", bank)
     make_release("new", bank.replace("Bon retour", "Bon Retour"))
@@ -63,66 +66,31 @@ fn with_releases(scene: fn()) {
   })
 }
 
-fn refusal(exit_code: u8, message: Str) -> CommandResult {
+pub fn refusal(exit_code: u8, message: Str) -> CommandResult {
   CommandResult { exit_code, stderr: "ressplit: {message}\n" }
 }
 
-fn printed(lines: [Str]) -> CommandResult { CommandResult { stdout: "{lines.join("\n")}\n" } }
+pub fn printed(lines: [Str]) -> CommandResult { CommandResult { stdout: "{lines.join("\n")}\n" } }
 
 // A report's lines, with one space between columns.
-fn report_lines(ran: CommandResult) -> List<Text> {
+pub fn report_lines(ran: CommandResult) -> List<Text> {
   ran.stdout.lines().map(line => line.words().list().join(" "))
 }
 
-fn bytes_of(path: Str) -> List<u8> { read_file_bytes(path) else panic("{path} wasn't saved") }
+pub fn bytes_of(path: Str) -> List<u8> { read_file_bytes(path) else panic("{path} wasn't saved") }
 
-fn text_of(path: Str) -> Text { bytes_of(path).into_text() else panic("{path} isn't text") }
+pub fn text_of(path: Str) -> Text { bytes_of(path).into_text() else panic("{path} isn't text") }
 
 // One device's rows in a downloads.csv or an updates.csv.
-fn rows_of(path: Str, device: Str) -> List<List<Text>> {
+pub fn rows_of(path: Str, device: Str) -> List<List<Text>> {
   csv.rows(text_of(path), ',').filter(row => row[0] == device)
 }
 
-test "a compiled table is dumped as source text" with scenarios {
+test "a comment doesn't swallow the devices that follow a carriage return" with scenarios {
   with_tool(() => {
-    expect source.parse(run_command("dump bank.rtb").stdout) == source.parse(bank)
-  })
-}
-
-test "compile and dump say what's wrong with their files" with scenarios {
-  with_tool(() => {
-    write_file("bad.txt", "0x1 a\nfr = @b\n")
-    expect run_command("compile bad.txt -o x")
-      == refusal(1, "bad.txt: line 2: there's no resource named b")
-    expect read_file("x") is none
-    expect run_command("compile bank.rtb -o x") == refusal(1, "bank.rtb: this isn't UTF-8 text")
-    expect run_command("compile bank.txt -o ./bank.txt")
-      == refusal(2, "--out would replace the source")
-    expect run_command("compile bank.txt -o no/x") == refusal(3, `"no/x": no such file or folder`)
-    expect run_command("dump x") == refusal(2, `"x": no such file or folder`)
-    expect run_command("dump bank.txt")
-      == refusal(1, "bank.txt: this isn't a compiled resource table")
-  })
-}
-
-test "a comment doesn't swallow the lines that follow a carriage return" with scenarios {
-  with_tool(() => {
-    hidden = "this comment has a line break that isn't LF or CR LF"
-    before = read_file_bytes("bank.rtb")
-    write_file("cr.txt", bank.replace("\n", "\r"))
-    expect run_command("compile cr.txt -o bank.rtb") == refusal(1, "cr.txt: line 1: {hidden}")
-    expect read_file_bytes("bank.rtb") == before
     write_file("d.txt", "London = en-mdpi\n# France\rParis = fr-mdpi\n")
-    expect run_command("split bank.rtb d.txt") == refusal(1, "d.txt: line 2: {hidden}")
-  })
-}
-
-test "compile refuses the variants of a resource whose first line is commented out" with scenarios {
-  with_tool(() => {
-    write_file("slip.txt", bank.replace("0x7f030001", "#0x7f030001"))
-    expect run_command("compile slip.txt -o slip.rtb")
-      == refusal(1, "slip.txt: line 22: this variant follows icon/card, which is commented out")
-    expect read_file_bytes("slip.rtb") is none
+    expect run_command("split bank.rtb d.txt")
+      == refusal(1, "d.txt: line 2: this comment has a line break that isn't LF or CR LF")
   })
 }
 
@@ -143,17 +111,6 @@ test "no command accepts a table that isn't sound" with scenarios {
     write_table("t", whole)
     expect run_command(command) == refusal(1, "t.rtb: 0x00000008 has an invalid name")
     expect read_file("out/downloads.csv") is none
-  })
-}
-
-test "whatever fails, a table is saved whole or not at all" with scenarios {
-  with_tool(() => check_all_or_nothing("compile bank.txt -o new.rtb", reads: ["dump new.rtb"]))
-}
-
-test "a table can be read while it's compiled again" with scenarios {
-  with_tool(() => {
-    write_file("small.txt", "0x1 a\n")
-    check_concurrent("compile small.txt -o bank.rtb", "dump bank.rtb")
   })
 }
 
@@ -1444,19 +1401,6 @@ test "update warns just when devices that had no real name are sent one" with sc
 
 // ## Slips in making a release
 
-const small_source = """
-  0x1 label/pay
-    default = "Pay"
-    de = "Zahlen"
-  0x2 label/cancel
-    default = "Cancel"
-    de = "Abbrechen"
-  0x3 color/toolbar
-    default = #0a3d62
-  0x4 icon/card
-    xhdpi = icon "res/xhdpi/card.png"
-  """
-
 const small_hidden_report = """
   The whole table has 4 resources and 6 variants in 211 bytes.
 
@@ -1524,30 +1468,5 @@ test "update catches a forgotten option, a list that's cut short and edited name
       == refusal(1, "plain/downloads.csv: {berlin_is_short}")
     write_file("hidden/names.csv", "{swapped_names}\n")
     expect run_command("update hidden hidden") == refusal(1, "hidden/names.csv: {foreign_names}")
-  })
-}
-
-const retired_source = """
-  0x1 label/pay
-    default = "Pay"
-  # 0x2 is kept for later
-    de = "Zahlen"
-  #0x4 icon/card
-  #  xhdpi = icon "res/xhdpi/card.png"
-  0x3 color/toolbar
-    default = #0a3d62
-  # 0x5 label/later
-  """
-
-test "compile takes a resource that's commented out whole, but not in part" with scenarios {
-  with_tool(() => {
-    write_file(
-      "slip.txt",
-      small_source.replace("0x4 icon/card", "# 0x4 icon/card\n# Retired in March.\n"),
-    )
-    expect run_command("compile slip.txt -o slip.rtb")
-      == refusal(1, "slip.txt: line 12: this variant follows icon/card, which is commented out")
-    write_file("gone.txt", retired_source)
-    expect run_command("compile gone.txt -o gone.rtb") == CommandResult {}
   })
 }
