@@ -1,6 +1,7 @@
 // The helpers that run the real main on a simulated machine. Each command's tests are in commands/.
 import csv
-import ./commands/sources { small_source }
+import ./commands/apply { for_another_file }
+import ./commands/sources { regional, small_source }
 import ./config { Config, Device, unqualified }
 import ./model { chosen_config }
 import ./qualifiers { device_text, parse_config }
@@ -271,123 +272,6 @@ test "two splits into one folder don't mix their pieces" with scenarios {
   })
 }
 
-test "resolve prints each resource's final value" with scenarios {
-  with_tool(() => {
-    expect run_command("resolve -d en-CA-200dpi bank.rtb").stdout.lines() == [
-      `0x7f010001 label/greeting = "Welcome back"`,
-      `0x7f010002 label/fraud_warning = "We will never ask for your PIN or password by phone, text or email."`,
-      `0x7f010003 label/home_title = "Welcome back"`,
-      `0x7f020001 color/brand = #c8102e`,
-      `0x7f020002 color/toolbar = #c8102e`,
-      `0x7f030001 icon/card = icon "res/xhdpi/card.png"`,
-    ]
-  })
-}
-
-test "the files that downloads.csv lists resolve as the whole table does" (
-  variants: List<SampleVariant>,
-  samples: [SampleDevice; 3],
-) with scenarios {
-  qualifiers = samples.map(sample => device_text(sample.device()))
-  with_tool(() => {
-    compile_table("t", listing.source_text(table_of(variants)))
-    write_file("d.txt", "d0 = {qualifiers[0]}\nd1 = {qualifiers[1]}\nd2 = {qualifiers[2]}")
-    expect run_command("split t.rtb d.txt -o out --allow-missing").exit_code == 0
-    for at, device in qualifiers {
-      files = rows_of("out/downloads.csv", "d{at}").map(row => "out/{row[2]}").join(" ")
-      from_whole = run_command("resolve -d {device} t.rtb")
-      expect from_whole.exit_code == 0
-      expect run_command("resolve -d {device} {files}") == from_whole
-    }
-  })
-}
-
-test "resolve refuses files that don't belong together, and half a device" with scenarios {
-  with_tool(() => {
-    make_release("a", bank)
-    make_release("b", bank, "Paris = fr-FR-mdpi")
-    expect run_command("resolve -d fr-mdpi a/base.rtb b/fr.rtb")
-      == refusal(1, "these pieces come from different splits")
-    expect run_command("resolve -d fr-mdpi a/fr.rtb")
-      == refusal(1, "the base is missing from these pieces")
-    expect run_command("resolve -d fr-mdpi a/base.rtb bank.rtb")
-      == refusal(1, "a whole table can't be combined with other files")
-    expect run_command("resolve -d fr bank.rtb")
-      == refusal(2, "--device: a device needs a language and a density, as in fr-xhdpi")
-  })
-}
-
-test "resolve refuses pieces of two tables, even if they differ by one letter" with scenarios {
-  with_releases(() => {
-    for files in [
-      "old/base.rtb new/fr.rtb",
-      "new/fr.rtb old/base.rtb",
-      "old/base.rtb old/fr.rtb new/xxhdpi.rtb",
-      "old/base.rtb new/base.rtb",
-    ] {
-      expect run_command("resolve -d fr-mdpi {files}")
-        == refusal(1, "these pieces come from different splits")
-    }
-
-    expect run_command("resolve -d fr-mdpi old.rtb new.rtb")
-      == refusal(1, "a whole table can't be combined with other files")
-  })
-}
-
-test "resolve takes pieces in any order, twice, or from a repeat of the split" with scenarios {
-  with_tool(() => {
-    for folder in ["a", "b"] { make_release(folder, bank) }
-    from_whole = run_command("resolve -d fr-FR-420dpi bank.rtb")
-    expect from_whole.stdout.contains("Bon retour")
-    for files in [
-      "a/xxhdpi.rtb a/fr.rtb a/base.rtb",
-      "a/fr.rtb a/base.rtb a/xxhdpi.rtb a/fr.rtb a/base.rtb",
-      "a/base.rtb b/fr.rtb b/xxhdpi.rtb",
-      "a/base.rtb a/de.rtb a/fr.rtb a/large.rtb a/xhdpi.rtb a/xxhdpi.rtb",
-    ] {
-      expect run_command("resolve -d fr-FR-420dpi {files}") == from_whole
-    }
-
-    expect run_command("resolve -d fr-FR-420dpi a/base.rtb").stdout.contains("Welcome back")
-  })
-}
-
-test "resolve refuses a piece that uses a number which its base doesn't name" with scenarios {
-  with_tool(() => {
-    make_release("out", bank)
-    var piece = table_file.load(bytes_of("out/fr.rtb"))
-    piece.resources.put(0x7f010001, parse_config("fr"), :reference(9))
-    write_file("out/fr.rtb", table_file.encode(piece.tag, piece.resources))
-    expect run_command("resolve -d fr-mdpi out/base.rtb out/fr.rtb")
-      == refusal(1, "these pieces don't fit their base: 0x00000009 is used, but has no name")
-  })
-}
-
-const regional = """
-  0x1 label/computer
-    default = "Computer"
-    es = "Ordenador"
-    es-419 = "Computadora"
-  0x2 label/atm
-    default = "ATM"
-    es = "Cajero"
-    es-419-large = "Cajero automático"
-    es-MX = "Cajero MX"
-  0x3 label/fee
-    default = "Fee"
-    es = "Comisión"
-    419 = "Charge"
-  0x4 color/brand
-    default = #0a3d62
-    419 = #008000
-    large = #ffffff
-    001 = #111111
-  0x5 label/terms
-    es = "Condiciones"
-  0x6 label/footer
-    default = @label/terms
-  """
-
 const lacks_terms = "no value for 2 resources, starting with label/terms"
 
 const spanish_devices = """
@@ -409,27 +293,6 @@ fn with_regional_table(scene: fn()) {
     write_file("spanish.txt", spanish_devices)
     write_file("mixed.txt", mixed_devices)
     scene()
-  })
-}
-
-test "a phone in Mexico gets Latin America's variants, and one in the US doesn't" with scenarios {
-  with_regional_table(() => {
-    expect run_command("resolve -d es-MX-large-xhdpi t.rtb") == printed([
-      `0x00000001 label/computer = "Computadora"`,
-      `0x00000002 label/atm = "Cajero MX"`,
-      `0x00000003 label/fee = "Comisión"`,
-      `0x00000004 color/brand = #008000`,
-      `0x00000005 label/terms = "Condiciones"`,
-      `0x00000006 label/footer = "Condiciones"`,
-    ])
-    expect run_command("resolve -d es-US-large-xhdpi t.rtb") == printed([
-      `0x00000001 label/computer = "Ordenador"`,
-      `0x00000002 label/atm = "Cajero"`,
-      `0x00000003 label/fee = "Comisión"`,
-      `0x00000004 color/brand = #ffffff`,
-      `0x00000005 label/terms = "Condiciones"`,
-      `0x00000006 label/footer = "Condiciones"`,
-    ])
   })
 }
 
@@ -521,63 +384,6 @@ test "split --allow-missing ships the gaps, and resolve gives their reasons" wit
       `0x00000006 label/footer = <no variant of label/terms fits>`,
     ])
   })
-}
-
-// ## Patches
-
-// Runs a test's commands on a machine that also has the patch between the releases' French pieces.
-fn with_patch(scene: fn()) {
-  with_releases(() => {
-    patch = patch_file.make(bytes_of("old/fr.rtb"), bytes_of("new/fr.rtb"))
-    write_file("fr.patch", patch else panic("there's no patch"))
-    scene()
-  })
-}
-
-const for_another_file = "this patch was made from another file, or has already been applied"
-
-test "apply writes the new piece, even over the old one, but only once" with scenarios {
-  with_patch(() => {
-    expect run_command("apply old/fr.rtb fr.patch -o fr.rtb") == CommandResult {}
-    expect bytes_of("fr.rtb") == bytes_of("new/fr.rtb")
-    expect run_command("apply old/fr.rtb fr.patch -o old/fr.rtb") == CommandResult {}
-    expect run_command("apply old/fr.rtb fr.patch -o old/fr.rtb")
-      == refusal(1, "fr.patch: {for_another_file}")
-    expect bytes_of("old/fr.rtb") == bytes_of("new/fr.rtb")
-  })
-}
-
-test "apply says what's wrong with its files, and writes nothing" with scenarios {
-  with_patch(() => {
-    write_file("short.patch", bytes_of("fr.patch")[..30])
-    expect run_command("apply old/fr.rtb short.patch -o x")
-      == refusal(1, "short.patch: this patch is damaged or incomplete")
-    expect run_command("apply fr.patch old/fr.rtb -o x")
-      == refusal(1, "old/fr.rtb: this isn't a patch")
-    for other in ["old/de.rtb", "bank.txt"] {
-      expect run_command("apply {other} fr.patch -o x")
-        == refusal(1, "fr.patch: {for_another_file}")
-    }
-
-    for files in ["gone fr.patch", "old/fr.rtb gone"] {
-      expect run_command("apply {files} -o x") == refusal(2, `"gone": no such file or folder`)
-    }
-
-    expect read_file_bytes("x") is none
-    expect run_command("apply old/fr.rtb fr.patch").exit_code == 2
-    expect run_command("apply old/fr.rtb fr.patch -o no/x")
-      == refusal(3, `"no/x": no such file or folder`)
-  })
-}
-
-test "whatever fails, a piece is patched whole or not at all" with scenarios {
-  with_patch(() => {
-    check_all_or_nothing("apply old/fr.rtb fr.patch -o old/fr.rtb", reads: ["dump old/fr.rtb"])
-  })
-}
-
-test "a piece can be read while it's patched" with scenarios {
-  with_patch(() => check_concurrent("apply old/fr.rtb fr.patch -o old/fr.rtb", "dump old/fr.rtb"))
 }
 
 // ## Updates
