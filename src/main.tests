@@ -1,5 +1,5 @@
 // The helpers that run the real main on a simulated machine. Each command's tests are in commands/,
-// and the one here is for a rule that several commands share.
+// and those here span several commands.
 import csv
 import server/scenarios {
   CommandResult, main_host, read_file, read_file_bytes, run_command, write_file,
@@ -90,6 +90,8 @@ pub fn private_files(folder: Str) -> List<Text> {
     .filter(name => name != "downloads.csv" and not name.ends_with(".rtb"))
 }
 
+// ## Several commands
+
 test "no command accepts a table that isn't sound" with scenarios {
   command = each("dump t.rtb", "resolve -d fr-mdpi t.rtb", "split t.rtb devices.txt -o out")
   with_tool(() => {
@@ -107,5 +109,97 @@ test "no command accepts a table that isn't sound" with scenarios {
     write_table("t", whole)
     expect run_command(command) == refusal(1, "t.rtb: 0x00000008 has an invalid name")
     expect read_file("out/downloads.csv") is none
+  })
+}
+
+const card_source = """
+  0x1 label/pay
+    default = "Pay"
+    de = "Zahlen"
+    de-CH = "Bezahlen\\u202e"
+  0x2 label/title
+    default = "Home"
+    de = @label/pay
+  0x3 color/toolbar
+    default = #0A3D62FF
+    de = #0a3d6280
+  0x4 icon/card
+    default = icon "card.png"
+    ldpi = icon "ldpi/card.png"
+    hdpi = icon "hdpi/card.png"
+  """
+
+const renumbered_source = """
+  0x5 label/pay
+    default = "Pay"
+  0x2 label/send
+    default = "Send"
+  """
+
+const german_devices = "Berlin phone = de-DE-xxhdpi\nZurich, old town = de-CH-small-161dpi\n"
+
+test "a table is split, and a piece is dumped, and the release needs no update" with scenarios {
+  with_tool(() => {
+    compile_table("v1", card_source)
+    write_file("phones.txt", german_devices)
+    expect run_command("split v1.rtb phones.txt -o old") == printed([
+      "The whole table has 4 resources and 10 variants in 297 bytes.",
+      "",
+      "PIECE     VARIANTS  BYTES",
+      "base.rtb         4    156",
+      "de.rtb           4    160",
+      "hdpi.rtb         1     85",
+      "",
+      "DEVICE            BYTES  OF WHOLE  DOWNLOADS",
+      "Berlin phone        401      136%  base.rtb de.rtb hdpi.rtb",
+      "Zurich, old town    401      136%  base.rtb de.rtb hdpi.rtb",
+      "",
+      "DROPPED  VARIANTS",
+      "ldpi            1",
+    ])
+    expect run_command("dump old/de.rtb") == printed([
+      "0x00000001",
+      `  de = "Zahlen"`,
+      `  de-CH = "Bezahlen\u202e"`,
+      "0x00000002",
+      "  de = @0x00000001",
+      "0x00000003",
+      "  de = #0a3d6280",
+    ])
+    expect run_command("update old old") == printed([
+      "DEVICE            CHANGED  KB  DOWNLOADS",
+      "Berlin phone            0   0  nothing",
+      "Zurich, old town        0   0  nothing",
+    ])
+  })
+}
+
+test "a renumbered table can be split with hidden names, but not sent as an update" with scenarios {
+  with_tool(() => {
+    make_release("old", card_source, german_devices)
+    compile_table("v2", renumbered_source)
+    write_file("phones.txt", german_devices)
+    expect run_command("split v2.rtb phones.txt --hide-names -o new") == printed([
+      "The whole table has 2 resources and 2 variants in 80 bytes.",
+      "",
+      "PIECE     VARIANTS  BYTES",
+      "base.rtb         2    105",
+      "",
+      "DEVICE            BYTES  OF WHOLE  DOWNLOADS",
+      "Berlin phone        105      132%  base.rtb",
+      "Zurich, old town    105      132%  base.rtb",
+      "",
+      "No variant was dropped.",
+    ])
+    expect run_command("update old new -o up") == CommandResult {
+      exit_code: 1,
+      stderr: "ressplit: label/pay was 0x00000001 and is now 0x00000005\n"
+        + "ressplit: 0x00000002 was label/title and is now label/send\n",
+    }
+
+    expect read_file("up/updates.csv") is none
+    write_file("new/names.csv", "number,name\n0x00000002,label/send\n0x00000005,\"label/pay\n")
+    expect run_command("update old new")
+      == refusal(1, "new/names.csv: line 3: a quote isn't closed")
   })
 }

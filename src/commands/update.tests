@@ -270,6 +270,23 @@ test "an unlisted file that can't be read only stops update if a device could ne
   })
 }
 
+test "update reads all of a folder's pieces before it checks one, and its names last"
+    with scenarios {
+  with_tool(() => {
+    for folder in ["old", "new"] { make_release(folder, bank, hides_names: true) }
+    main_host().edit_disk(disk => disk.denied.push("new/names.crc"))
+    expect_new_is_refused(refusal(2, `"new/names.crc": access is denied`))
+    write_file("new/names.csv", "")
+    expect_new_is_refused(refusal(1, "new/names.csv: line 1: expected number,name"))
+    lose_german_row()
+    expect_new_is_refused(refusal(1, "new/downloads.csv: {berlin_is_short}"))
+    write_file("new/fr.rtb", "")
+    expect_new_is_refused(refusal(1, "new/fr.rtb: this isn't a compiled resource table"))
+    main_host().edit_disk(disk => disk.denied.push("new/de.rtb"))
+    expect_new_is_refused(refusal(2, `"new/de.rtb": access is denied`))
+  })
+}
+
 test "whichever rows are lost, update refuses just the lists that leave a device short" (
   variants: List<SampleVariant>,
   samples: [SampleDevice; 3],
