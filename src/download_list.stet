@@ -1,9 +1,12 @@
 // downloads.csv, which tells each phone the files to fetch.
 import csv
 import ./bundle { Bundle, is_piece_name }
+import ./csv_list { ListReader, write_csv }
 import ./devices { Listed }
-import ./lines { Line, LineError }
+import ./lines { LineError }
 import ./qualifiers { device_text, parse_device }
+
+const heading: List<Text> = ["device", "qualifiers", "file", "bytes"]
 
 pub data Download { listed: Listed, file: Text, bytes: Size }
 
@@ -60,7 +63,7 @@ pub fn csv_text(rows: [Download]) -> Text {
       found[at + 1] == [row.listed.name, device_text(row.listed.device), row.file, "{row.bytes}"]
     }
 
-  var cells: List<List<Text>> = [["device", "qualifiers", "file", "bytes"]]
+  var cells: List<List<Text>> = [heading]
   for row in rows {
     cells.push([row.listed.name, device_text(row.listed.device), row.file, "{row.bytes}"])
   }
@@ -68,48 +71,19 @@ pub fn csv_text(rows: [Download]) -> Text {
   write_csv(cells)
 }
 
-pub fn write_csv(rows: [List<Text>]) -> Text {
-  proved require every row in rows { row.size >= 2 }
-  claim csv.rows(result, ',') == rows
-
-  var out = csv.Writer.for_programs(',', line_ending: :lf)
-  for at, row in rows {
-    // The text so far reads back as the rows so far.
-    invariant csv.is_written_table(out.pending_text(), rows[..at], ',', false)
-
-    spec before = out.pending_text()
-    out.write_row(row)
-    proof csv.written_table_grows(out.pending_text(), before, rows, at, out)
-  }
-
-  proof csv.written_table_reads_back(out.pending_text(), rows, ',', false)
-  out.take_text()
-}
-
 // Reads a list back, and refuses one that `split` couldn't have written.
 pub fn parse(text: Str) -> List<Download> {
-  parse_rows(text) catch csv.ParseError(e) {
-    fail LineError { number: e.line, message: "{e.kind.message()}" }
-  }
-}
-
-fn parse_rows(text: Str) -> List<Download> {
-  var reader = csv.reader(text, ',')
-  if not reader.next() or reader.row != ["device", "qualifiers", "file", "bytes"] {
-    fail LineError { number: 1, message: "expected device,qualifiers,file,bytes" }
-  }
-
+  var reader = ListReader(text, heading)
   var rows = List<Download>(), files_by_device = Map<Text, Set<Text>>()
   while reader.next() {
-    line = Line { number: reader.line, text: "" }
-    row = parse_row(reader.row, line)
+    row = parse_row(reader)
     name = row.listed.name
     if files_by_device.has(name) and rows.last()?.listed != row.listed {
-      fail line.error("there's already a device named {name}")
+      fail reader.error("there's already a device named {name}")
     }
 
     edit files = files_by_device.get_or_insert(name, Set())
-    if files.has(row.file) { fail line.error("{name} already has {row.file}") }
+    if files.has(row.file) { fail reader.error("{name} already has {row.file}") }
     files.add(row.file)
     rows.push(row)
   }
@@ -118,12 +92,12 @@ fn parse_rows(text: Str) -> List<Download> {
   rows
 }
 
-fn parse_row(cells: [Text], line: Line) -> Download {
-  [name, qualifiers, file, digits] = cells else fail line.error("expected four cells")
-  if name.is_empty() { fail line.error("a device needs a name") }
-  device = parse_device(qualifiers) catch e { fail line.error("{e}") }
-  if not is_piece_name(file) { fail line.error("'{file}' isn't the name of a piece") }
-  bytes = parse_size(digits) else fail line.error("'{digits}' isn't a number of bytes")
+fn parse_row(reader: ListReader) -> Download {
+  [name, qualifiers, file, digits] = reader.cells() else fail reader.error("expected four cells")
+  if name.is_empty() { fail reader.error("a device needs a name") }
+  device = parse_device(qualifiers) catch e { fail reader.error("{e}") }
+  if not is_piece_name(file) { fail reader.error("'{file}' isn't the name of a piece") }
+  bytes = parse_size(digits) else fail reader.error("'{digits}' isn't a number of bytes")
   Download { listed: Listed { name, device }, file, bytes }
 }
 

@@ -26,7 +26,7 @@ test "a list reads back" (variants: List<SampleVariant>, samples: [SampleDevice;
   expect parse(csv_text(rows)) == rows
 }
 
-const heading = "device,qualifiers,file,bytes\n"
+const first_line = "device,qualifiers,file,bytes\n"
 
 test "a list needs its heading, and a device" {
   expect parse(each("", "device,action,file,bytes\n", "a,fr-mdpi,base.rtb,1\n")) fails LineError {
@@ -34,7 +34,7 @@ test "a list needs its heading, and a device" {
     ..,
   }
 
-  expect parse(heading) fails e and e.message == "no device is listed"
+  expect parse(first_line) fails e and e.message == "no device is listed"
 }
 
 test "a row that split couldn't have written is refused" {
@@ -52,12 +52,12 @@ test "a row that split couldn't have written is refused" {
     ("a,fr-mdpi,fr.rtb,1", "there's already a device named a"),
   )
 
-  expect parse("{heading}a,fr-mdpi,base.rtb,1\nb,fr-mdpi,base.rtb,1\n{row}\n") fails e
+  expect parse("{first_line}a,fr-mdpi,base.rtb,1\nb,fr-mdpi,base.rtb,1\n{row}\n") fails e
     and e == LineError { number: 4, message }
 }
 
 test "a list can only name pieces" {
   file = each("", "fr", "../fr.rtb", "/fr.rtb", "fr-CA.rtb", "default.rtb", "160dpi.rtb", list_name)
-  expect parse("{heading}a,fr-mdpi,{file},1\n") fails e
+  expect parse("{first_line}a,fr-mdpi,{file},1\n") fails e
     and e.message == "'{file}' isn't the name of a piece"
 }

@@ -1,5 +1,5 @@
 // What each device does to get from one release's files to the next's.
-import ./download_list { write_csv }
+import ./csv_list { write_csv }
 import ./numbering { numbers_agree, renumbered }
 import ./patch_file
 import ./release { Release, selects_from }
