@@ -5,7 +5,7 @@ import ./qualifiers { config_text, device_text, parse_config, texts_differ }
 import ./split { Split, base, home_of }
 import ./table_file { PieceTag, TableFile, decode, encode, is_file_of }
 
-pub const list_name = "downloads.csv"
+pub const base_name = "base.rtb"
 
 // The files are kept by the names that they're saved under.
 pub data Bundle { divided: Split, files: Map<Text, List<u8>> }
@@ -28,9 +28,9 @@ pub fn Bundle.new(take divided: Split, split_id: u64) -> Bundle {
 
   claim result.has_files_of(split_id)
 
-  // There's no other file, and none has the name of the download list.
+  // There's no other file.
   claim every name, _ in result.files {
-    name != list_name and any key, _ in result.divided.pieces { name == file_name(key) }
+    any key, _ in result.divided.pieces { name == file_name(key) }
   }
 
   var files = Map<Config, List<u8>>()
@@ -74,7 +74,7 @@ pub fn split_id_of(whole_file: [u8], devices: [Device]) -> u64 {
 pub fn file_name(key: Config) -> Text {
   claim result.ends_with(".rtb")
 
-  if key == base { "base.rtb" } else { "{config_text(key)}.rtb" }
+  if key == base { base_name } else { "{config_text(key)}.rtb" }
 }
 
 // Whether `split` could save a piece under this name, which then can't lead out of its folder.

@@ -6,6 +6,8 @@ import ./devices { Listed }
 import ./lines { LineError }
 import ./qualifiers { device_text, parse_device }
 
+pub const download_list_name = "downloads.csv"
+
 const heading: List<Text> = ["device", "qualifiers", "file", "bytes"]
 
 pub data Download { listed: Listed, file: Text, bytes: Size }

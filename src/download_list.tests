@@ -1,4 +1,3 @@
-import ./bundle { list_name }
 import ./samples { SampleDevice, SampleVariant, table_of }
 import ./source
 import ./split { split }
@@ -57,7 +56,16 @@ test "a row that split couldn't have written is refused" {
 }
 
 test "a list can only name pieces" {
-  file = each("", "fr", "../fr.rtb", "/fr.rtb", "fr-CA.rtb", "default.rtb", "160dpi.rtb", list_name)
+  file = each(
+    "",
+    "fr",
+    "../fr.rtb",
+    "/fr.rtb",
+    "fr-CA.rtb",
+    "default.rtb",
+    "160dpi.rtb",
+    download_list_name,
+  )
   expect parse("{first_line}a,fr-mdpi,{file},1\n") fails e
     and e.message == "'{file}' isn't the name of a piece"
 }

@@ -3,9 +3,9 @@ import cli
 import file_trees
 import io
 import system
-import ./bundle { is_piece_name, key_in, list_name, split_id_of }
+import ./bundle { is_piece_name, key_in, split_id_of }
 import ./devices { Listed }
-import ./download_list { Download, csv_text }
+import ./download_list { Download, csv_text, download_list_name }
 import ./hidden_names { differ_only_in_names, hide, hides }
 import ./install { Misfit, install, install_files }
 import ./lines { LineError }
@@ -21,7 +21,7 @@ import ./shipment { Shipment, ship }
 import ./soundness { Flaw, are_sound_names, is_sound }
 import ./source
 import ./table_file { TableFile }
-import ./update { Update, plan, updates_name }
+import ./update { Update, plan, update_list_name }
 import ./update_report
 
 // Whatever the files hold, only a sound table is split or resolved.
@@ -262,10 +262,10 @@ fn read_devices(file: cli.File) -> List<Listed> {
 }
 
 fn read_release(folder: cli.File) -> Release {
-  text = read_path("{folder.path()}/{list_name}").into_text()
-    else fail invalid_in(folder, list_name, "this isn't UTF-8 text")
+  text = read_path("{folder.path()}/{download_list_name}").into_text()
+    else fail invalid_in(folder, download_list_name, "this isn't UTF-8 text")
   rows = download_list.parse(text) catch e {
-    fail invalid_in(folder, list_name, "line {e.number}: {e.message}")
+    fail invalid_in(folder, download_list_name, "line {e.number}: {e.message}")
   }
 
   var release = Release(rows, read_pieces(folder, rows)) catch Fault(fault) {
@@ -339,7 +339,7 @@ fn read_if_there(folder: cli.File, name: Str) -> List<u8>? {
 }
 
 fn save_shipment(folder: cli.File, shipment: Shipment, split_id: u64, real_names: Map<Id, Text>?) {
-  var lists: List<(Str, Text)> = [(list_name, csv_text(shipment.rows))]
+  var lists: List<(Str, Text)> = [(download_list_name, csv_text(shipment.rows))]
   if real_names is some(names) {
     lists.push((name_list_name, name_list.csv_text(names)))
     lists.push((checksum_name, "{name_list.checksum(names, split_id)}\n"))
@@ -349,7 +349,7 @@ fn save_shipment(folder: cli.File, shipment: Shipment, split_id: u64, real_names
 }
 
 fn save_update(folder: cli.File, planned: Update) {
-  save_folder(folder, planned.files, [(updates_name, planned.csv_text())])
+  save_folder(folder, planned.files, [(update_list_name, planned.csv_text())])
 }
 
 // The folder has to be new or empty, so that no file of an earlier run is left among these.

@@ -1,15 +1,13 @@
 // A folder that `split` saved, once it's been read back and checked.
-import ./bundle { file_name, list_name, pieces_never_share_a_name }
+import ./bundle { base_name, file_name, pieces_never_share_a_name }
 import ./config { Config, Device }
-import ./download_list { Download }
+import ./download_list { Download, download_list_name }
 import ./hidden_names { look_hidden }
 import ./install { Misfit, install_files }
 import ./resources { Id, Table }
 import ./soundness { Flaw, are_sound_names }
 import ./split { base }
 import ./table_file { TableFile, Unreadable, load, reads_as }
-
-const base_name = "base.rtb"
 
 pub data Piece { contents: List<u8>, file: TableFile }
 
@@ -124,7 +122,7 @@ fn assemble(rows: [Download], take pieces: Map<Text, Piece>) -> Release {
 
   for name, holder in holders {
     if not holder.files.has(base_name) {
-      fail Fault { file: list_name, message: "{name} isn't given the base" }
+      fail Fault { file: download_list_name, message: "{name} isn't given the base" }
     }
   }
 
@@ -171,7 +169,7 @@ fn check_downloads(holders: Map<Text, Holder>, pieces: Map<Text, Piece>, togethe
     device = holder.device
     needed = needs.get_or_insert_by(device, () => needed_pieces(pieces, together, device))
     if needed.first_where(file => not holder.files.has(file)) is some(lacked) {
-      fail Fault { file: list_name, message: "{name} needs {lacked}, but isn't given it" }
+      fail Fault { file: download_list_name, message: "{name} needs {lacked}, but isn't given it" }
     }
   }
 }

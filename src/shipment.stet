@@ -2,7 +2,7 @@
 import ./bundle { Bundle, file_name }
 import ./config { Config, Device }
 import ./devices { Listed }
-import ./download_list { Download, downloads, files_of }
+import ./download_list { Download, download_list_name, downloads, files_of }
 import ./hidden_names { differ_only_in_names, names_dont_change_values }
 import ./install { install, download_is_sound, is_download, pieces_resolve_like_the_whole }
 import ./resolve { has_every_value, resolve }
@@ -23,6 +23,9 @@ pub fn ship(whole: Table, listed: [Listed], split_id: u64) -> Shipment {
   claim if listed.all_distinct(entry => entry.name) {
     every entry in listed { result.serves(whole, entry, split_id) }
   }
+
+  // No piece would be saved in place of the download list.
+  claim not result.bundle.files.has(download_list_name)
 
   claim terminates
 

@@ -5,7 +5,7 @@ import ./patch_file
 import ./release { Release, selects_from }
 import ./soundness { are_sound_names }
 
-pub const updates_name = "updates.csv"
+pub const update_list_name = "updates.csv"
 
 pub type Action = keep | patch | download | delete
 
