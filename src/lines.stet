@@ -3,6 +3,17 @@ import unicode
 
 pub data Line { number: Int, text: Str }
 pub data LineError { number: Int, message: Text }
+pub data NotText {}
+
+pub LineError is Shown {
+  fn text(self) -> Text { "line {@number}: {@message}" }
+}
+
+pub NotText is Shown {
+  fn text(self) -> Text { "this isn't UTF-8 text" }
+}
+
+pub fn as_text(take contents: List<u8>) -> Text { contents.into_text() else fail NotText {} }
 
 pub fn Line.error(self, message: Str) -> LineError { LineError { number: @number, message } }
 

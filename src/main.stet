@@ -8,7 +8,7 @@ import ./devices { Listed }
 import ./download_list { Download, csv_text, download_list_name }
 import ./hidden_names { differ_only_in_names, hide, hides }
 import ./install { Misfit, install, install_files }
-import ./lines { LineError }
+import ./lines { as_text }
 import ./listing
 import ./name_list { checksum_name, name_list_name }
 import ./patch_file
@@ -18,7 +18,7 @@ import ./report
 import ./resolve { has_every_value }
 import ./resources { Id }
 import ./shipment { Shipment, ship }
-import ./soundness { Flaw, are_sound_names, is_sound }
+import ./soundness { are_sound_names, is_sound }
 import ./source
 import ./table_file { TableFile }
 import ./update { Update, plan, update_list_name }
@@ -105,7 +105,8 @@ fn run(command: Command) {
 // ## Commands
 
 fn compile(file: cli.File, out: cli.File) {
-  whole = source.parse(read_text(file)) catch LineError(e) { fail invalid_line(file, e) }
+  contents = read_bytes(file)
+  whole = source.parse(as_text(contents)) catch e { fail invalid(file, "{e}") }
   is_source = io.is_same_file(file.path(), out.path()) catch e { fail cant_write("{e}") }
   if is_source {
     fail Failure { trouble: :usage, message: "--out would replace the source" }
@@ -240,32 +241,23 @@ fn read_path(path: Path) -> List<u8> {
   io.read(path) catch e { fail cant_read(e) }
 }
 
-fn read_text(file: cli.File) -> Text {
-  read_bytes(file).into_text() else fail invalid(file, "this isn't UTF-8 text")
-}
-
 fn read_table(file: cli.File) -> TableFile { load_table(file, read_bytes(file)) }
 
 fn load_table(file: cli.File, contents: [u8]) -> TableFile {
-  table_file.load(contents) catch e {
-    fail match e {
-      table_file.Unreadable(reason) => invalid(file, reason.message)
-      Flaw(flaw) => invalid(file, "{flaw}")
-    }
-  }
+  table_file.load(contents) catch e { fail invalid(file, "{e}") }
 }
 
 fn read_devices(file: cli.File) -> List<Listed> {
-  listed = devices.parse(read_text(file)) catch LineError(e) { fail invalid_line(file, e) }
+  contents = read_bytes(file)
+  listed = devices.parse(as_text(contents)) catch e { fail invalid(file, "{e}") }
   if listed.is_empty() { fail invalid(file, "no device is listed") }
   listed
 }
 
 fn read_release(folder: cli.File) -> Release {
-  text = read_path("{folder.path()}/{download_list_name}").into_text()
-    else fail invalid_in(folder, download_list_name, "this isn't UTF-8 text")
-  rows = download_list.parse(text) catch e {
-    fail invalid_in(folder, download_list_name, "line {e.number}: {e.message}")
+  contents = read_path("{folder.path()}/{download_list_name}")
+  rows = download_list.parse(as_text(contents)) catch e {
+    fail invalid_in(folder, download_list_name, "{e}")
   }
 
   var release = Release(rows, read_pieces(folder, rows)) catch Fault(fault) {
@@ -313,9 +305,8 @@ fn read_name_list(folder: cli.File, release: Release) -> Map<Id, Text> {
     "the names are hidden, so numbers can't be checked without {name_list_name}",
   )
 
-  text = contents.into_text() else fail invalid_in(folder, name_list_name, "this isn't UTF-8 text")
-  names = name_list.parse(text, release.shown_names().keys()) catch e {
-    fail invalid_in(folder, name_list_name, "line {e.number}: {e.message}")
+  names = name_list.parse(as_text(contents), release.shown_names().keys()) catch e {
+    fail invalid_in(folder, name_list_name, "{e}")
   }
 
   saved = read_if_there(folder, checksum_name) else fail invalid_in(
@@ -382,10 +373,6 @@ fn invalid(file: cli.File, message: Str) -> Failure {
 fn invalid_in(folder: cli.File, name: Str, message: Str) -> Failure {
   path = "{folder.text().trim_suffix("/")}/{name}"
   Failure { trouble: :invalid_input, message: "{path}: {message}" }
-}
-
-fn invalid_line(file: cli.File, error: LineError) -> Failure {
-  invalid(file, "line {error.number}: {error.message}")
 }
 
 fn cant_read(error: io.Error) -> Failure { Failure { trouble: :cant_read, message: "{error}" } }

@@ -5,9 +5,9 @@ import ./download_list { Download, download_list_name }
 import ./hidden_names { look_hidden }
 import ./install { Misfit, install_files }
 import ./resources { Id, Table }
-import ./soundness { Flaw, are_sound_names }
+import ./soundness { are_sound_names }
 import ./split { base }
-import ./table_file { TableFile, Unreadable, load, reads_as }
+import ./table_file { TableFile, load, reads_as }
 
 pub data Piece { contents: List<u8>, file: TableFile }
 
@@ -213,15 +213,7 @@ fn load_piece(name: Str, take contents: List<u8>) -> Piece {
 
   claim if succeeds and name == base_name { are_sound_names(result.file.resources.names) }
 
-  file = load(contents) catch e {
-    message: Text = match e {
-      Unreadable(reason) => reason.message
-      Flaw(flaw) => "{flaw}"
-    }
-
-    fail Fault { file: name, message }
-  }
-
+  file = load(contents) catch e { fail Fault { file: name, message: "{e}" } }
   if file.tag.map(tag => file_name(tag.key)) != name {
     fail Fault { file: name, message: "this isn't the piece that its name says" }
   }

@@ -27,6 +27,10 @@ pub table Unreadable | message: Str {
   not_as_tagged      | "this piece holds something that belongs in another"
 }
 
+pub Unreadable is Shown {
+  fn text(self) -> Text { @message }
+}
+
 // A whole table and a base have to be sound by themselves. An optional piece has no names, so its
 // numbers can only be checked once it's installed.
 pub spec fn TableFile.is_valid(self) -> Bool {
