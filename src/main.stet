@@ -309,14 +309,9 @@ fn read_name_list(folder: cli.File, release: Release) -> Map<Id, Text> {
     fail invalid_in(folder, name_list_name, "{e}")
   }
 
-  saved = read_if_there(folder, checksum_name) else fail invalid_in(
-    folder,
-    name_list_name,
-    "this can't be checked without {checksum_name}, so split the table again",
-  )
-
-  if saved.trim() != name_list.checksum(names, release.split_id()).bytes {
-    fail invalid_in(folder, name_list_name, "this isn't the list that was saved with these pieces")
+  checksum = read_if_there(folder, checksum_name)
+  name_list.check_origin(names, release.split_id(), checksum) catch e {
+    fail invalid_in(folder, name_list_name, e.message)
   }
 
   names
@@ -333,7 +328,7 @@ fn save_shipment(folder: cli.File, shipment: Shipment, split_id: u64, real_names
   var lists: List<(Str, Text)> = [(download_list_name, csv_text(shipment.rows))]
   if real_names is some(names) {
     lists.push((name_list_name, name_list.csv_text(names)))
-    lists.push((checksum_name, "{name_list.checksum(names, split_id)}\n"))
+    lists.push((checksum_name, name_list.checksum_text(names, split_id)))
   }
 
   save_folder(folder, shipment.bundle.files, lists)

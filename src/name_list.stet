@@ -18,11 +18,6 @@ pub fn csv_text(names: Map<Id, Text>) -> Text {
   write_csv(cells)
 }
 
-// This starts from the split's id, so that another release's list can't bring its own checksum.
-pub fn checksum(names: Map<Id, Text>, split_id: u64) -> Text {
-  crc.crc64(split_id, csv_text(names)).hex(16)
-}
-
 // Reads a list back, and refuses one that `split` couldn't have written for these numbers.
 pub fn parse(text: Str, ids: [Id]) -> Map<Id, Text> {
   claim if succeeds { are_sound_names(result) }
@@ -49,3 +44,25 @@ pub fn parse(text: Str, ids: [Id]) -> Map<Id, Text> {
 }
 
 fn expected(id: Id) -> Text { "expected {id_text(id)} and its name" }
+
+// ## The checksum
+
+// This starts from the split's id, so that another release's list can't bring its own checksum.
+fn checksum(names: Map<Id, Text>, split_id: u64) -> Text {
+  crc.crc64(split_id, csv_text(names)).hex(16)
+}
+
+pub fn checksum_text(names: Map<Id, Text>, split_id: u64) -> Text {
+  "{checksum(names, split_id)}\n"
+}
+
+pub table Untrusted | message: Str {
+  no_checksum       | "this can't be checked without names.crc, so split the table again"
+  wrong_checksum    | "this isn't the list that was saved with these pieces"
+}
+
+// Refuses names that weren't saved with this split. `saved` is its names.crc, if it has one.
+pub fn check_origin(names: Map<Id, Text>, split_id: u64, saved: [u8]?) {
+  found = saved else fail Untrusted.no_checksum
+  if found.trim() != checksum(names, split_id).bytes { fail Untrusted.wrong_checksum }
+}

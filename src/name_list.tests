@@ -34,3 +34,12 @@ test "a list has to name just the base's numbers, in order" {
   expect parse("number,name\n0x00000001,a\n{rest}", [2, 1]) fails e
     and e == LineError { number, message }
 }
+
+test "a checksum only vouches for its own names and split" {
+  names = source.parse("0x1 a\n0x2 b").names
+  saved = checksum_text(names, 7).into_bytes()
+  expect check_origin(names, 7, saved) succeeds
+  expect check_origin(names, 8, saved) fails :wrong_checksum
+  expect check_origin(source.parse("0x1 b\n0x2 a").names, 7, saved) fails :wrong_checksum
+  expect check_origin(names, 7, none) fails :no_checksum
+}
