@@ -3,9 +3,10 @@ import cli
 import file_trees
 import io
 import system
-import ./bundle { is_piece_name, key_in, split_id_of }
+import ./bundle { split_id_of }
 import ./devices { Listed }
-import ./download_list { Download, csv_text, download_list_name }
+import ./download_list { csv_text, download_list_name }
+import ./folder { Fault, Folder }
 import ./hidden_names { differ_only_in_names, hide, hides }
 import ./install { Misfit, install, install_files }
 import ./lines { as_text }
@@ -13,7 +14,7 @@ import ./listing
 import ./name_list { checksum_name, name_list_name }
 import ./patch_file
 import ./qualifiers { parse_device }
-import ./release { Fault, Release }
+import ./release { Release }
 import ./report
 import ./resolve { has_every_value }
 import ./resources { Id }
@@ -260,43 +261,17 @@ fn read_release(folder: cli.File) -> Release {
     fail invalid_in(folder, download_list_name, "{e}")
   }
 
-  var release = Release(rows, read_pieces(folder, rows)) catch Fault(fault) {
-    name = fault.file else fail invalid(folder, fault.message)
-    fail invalid_in(folder, name, fault.message)
+  var release = Release(rows, DiskFolder { path: folder.path() }) catch e {
+    fail match e {
+      io.Error(error) => cant_read(error)
+      Fault(Fault { file: some(name), message }) => invalid_in(folder, name, message)
+      Fault(Fault { file: none, message }) => invalid(folder, message)
+    }
   }
 
   // Hidden names always agree with their numbers, so comparing them would show nothing.
   if release.hides_names() { release.set_real_names(read_name_list(folder, release)) }
   release
-}
-
-// Reads the files that the rows name, and any other that could be a piece which a device needs.
-fn read_pieces(folder: cli.File, rows: [Download]) -> Map<Text, List<u8>> {
-  var files = Map<Text, List<u8>>()
-  for row in rows {
-    if not files.has(row.file) { files[row.file] = read_path("{folder.path()}/{row.file}") }
-  }
-
-  names = io.list_names(folder.path()) catch e { fail cant_read(e) }
-  for name in names {
-    if files.has(name) or not is_piece_name(name) { continue }
-    key = key_in(name)
-    if not rows.any(row => row.listed.device.accepts(key)) { continue }
-    path: Path = "{folder.path()}/{name}"
-    can_be_piece = is_file(path) catch e { fail cant_read(e) }
-    if can_be_piece { files[name] = read_path(path) }
-  }
-
-  files
-}
-
-fn is_file(path: Path) -> Bool {
-  kind = io.stat_no_follow(path)?.kind
-  if kind != :link { return kind == :file }
-
-  // These are the reasons for a link that leads out of its folder, and for a loop of links.
-  target = io.stat(path) catch io.Error { reason: :denied | :invalid, .. } { none }
-  target?.kind == :file
 }
 
 fn read_name_list(folder: cli.File, release: Release) -> Map<Id, Text> {
@@ -318,9 +293,23 @@ fn read_name_list(folder: cli.File, release: Release) -> Map<Id, Text> {
 }
 
 fn read_if_there(folder: cli.File, name: Str) -> List<u8>? {
-  io.read("{folder.path()}/{name}") catch e {
-    if e.reason is :missing { return none }
-    fail cant_read(e)
+  DiskFolder { path: folder.path() }.read_if_there(name) catch e { fail cant_read(e) }
+}
+
+type DiskFolder { path: Path }
+
+DiskFolder is Folder {
+  fn read(self, name: Str) -> List<u8> { io.read("{@path}/{name}") }
+  fn list_names(self) -> List<Text> { io.list_names(@path) }
+
+  fn is_file(self, name: Str) -> Bool {
+    path: Path = "{@path}/{name}"
+    kind = io.stat_no_follow(path)?.kind
+    if kind != :link { return kind == :file }
+
+    // These are the reasons for a link that leads out of its folder, and for a loop of links.
+    target = io.stat(path) catch io.Error { reason: :denied | :invalid, .. } { none }
+    target?.kind == :file
   }
 }
 

@@ -1,15 +1,14 @@
 // A folder that `split` saved, once it's been read back and checked.
-import ./bundle { base_name, file_name, pieces_never_share_a_name }
+import ./bundle { base_name }
 import ./config { Config, Device }
 import ./download_list { Download, download_list_name }
+import ./folder { Fault, Folder }
 import ./hidden_names { look_hidden }
 import ./install { Misfit, install_files }
+import ./pieces { Piece, read_pieces }
 import ./resources { Id, Table }
 import ./soundness { are_sound_names }
 import ./split { base }
-import ./table_file { TableFile, load, reads_as }
-
-pub data Piece { contents: List<u8>, file: TableFile }
 
 // What the download list says of one device.
 pub data Holder { device: Device, files: Set<Text> }
@@ -54,46 +53,10 @@ pub spec fn Release.file_for(self, device_name: Str, name: Str) -> List<u8>? {
   if holder.files.has(name) { @pieces.get(name)?.contents } else { none }
 }
 
-// What's wrong with a folder, and in which file, if it's in just one.
-pub data Fault { file: Text?, message: Text }
-
-// `files` has the contents of each piece that the rows name. Any other file in it is ignored,
-// unless it's a piece of the same split.
-pub fn Release.new(rows: [Download], take files: Map<Text, List<u8>>) -> Release {
+pub fn Release.new(rows: [Download], folder: any Folder) -> Release {
   claim if succeeds { are_sound_names(result.names()) }
-  claim if succeeds {
-    every name, piece in result.pieces {
-      (old files).get(name) == piece.contents and reads_as(piece.contents, piece.file)
-    }
-  }
 
-  assemble(rows, load_pieces(files, Set.of(rows.map(row => row.file))))
-}
-
-fn load_pieces(take files: Map<Text, List<u8>>, listed: Set<Text>) -> Map<Text, Piece> {
-  claim if succeeds {
-    every name, piece in result { is_loaded(name, piece, old files) }
-  }
-
-  var pieces = Map<Text, Piece>()
-  for name, contents in take files {
-    invariant every done, piece in pieces { is_loaded(done, piece, old files) }
-
-    pieces[name] = load_piece(name, contents) catch fault {
-      if listed.has(name) { fail fault }
-      continue
-    }
-  }
-
-  split_id = pieces.get(base_name)?.file.tag?.split_id
-  pieces.retain((name, piece) => listed.has(name) or piece.file.tag?.split_id == split_id)
-  pieces
-}
-
-spec fn is_loaded(name: Text, piece: Piece, files: Map<Text, List<u8>>) -> Bool {
-  files.get(name) == piece.contents
-    and reads_as(piece.contents, piece.file)
-    and (if name == base_name { are_sound_names(piece.file.resources.names) })
+  assemble(rows, read_pieces(folder, rows))
 }
 
 // This is apart from loading, since a type's claims may not rest on those of `load`.
@@ -204,25 +167,6 @@ fn has_any_of(piece: Table, configs: Set<Config>) -> Bool {
   }
 
   piece.sections.any((config, section) => configs.has(config) and not section.is_empty())
-}
-
-fn load_piece(name: Str, take contents: List<u8>) -> Piece {
-  claim if succeeds {
-    result.contents == old contents and reads_as(result.contents, result.file)
-  }
-
-  claim if succeeds and name == base_name { are_sound_names(result.file.resources.names) }
-
-  file = load(contents) catch e { fail Fault { file: name, message: "{e}" } }
-  if file.tag.map(tag => file_name(tag.key)) != name {
-    fail Fault { file: name, message: "this isn't the piece that its name says" }
-  }
-
-  if file.tag is some(tag) {
-    proof pieces_never_share_a_name(tag.key, base)
-  }
-
-  Piece { contents, file }
 }
 
 pub fn Release.split_id(self) -> u64 {

@@ -1,4 +1,5 @@
 import ./devices
+import ./folder { FakeFolder }
 import ./qualifiers { parse_config }
 import ./shipment { ship }
 import ./source
@@ -6,30 +7,27 @@ import ./table_file { PieceTag, encode }
 
 const two_languages = "0x1 a\ndefault = \"Pay\"\nde = \"Zahlen\"\nfr = \"Payer\""
 
-data Folder { rows: List<Download>, files: Map<Text, List<u8>> }
-
-fn folder() -> Folder {
+fn saved_folder() -> FakeFolder {
   listed = devices.parse("Paris = fr-mdpi\nBerlin = de-mdpi")
-  shipment = ship(source.parse(two_languages), listed, 7)
-  Folder { rows: shipment.rows, files: shipment.bundle.files }
+  FakeFolder.of(ship(source.parse(two_languages), listed, 7))
 }
 
 // Replaces a file, and its size in the list.
-fn Folder.put(edit self, name: Str, contents: [u8]) {
+fn FakeFolder.put(edit self, name: Str, contents: [u8]) {
   @files[name] = copy contents
   for edit row in @rows {
     if row.file == name { row.bytes = contents.size }
   }
 }
 
-fn Folder.fault(self) -> Fault? {
-  _ = Release(@rows, @files) catch fault { return fault }
+fn FakeFolder.fault(self) -> Fault? {
+  _ = Release(@rows, self) catch Fault(fault) { return fault }
   none
 }
 
 test "a release has each device's files" {
-  saved = folder()
-  release = Release(saved.rows, saved.files)
+  saved = saved_folder()
+  release = Release(saved.rows, saved)
   expect release.holders.keys() == ["Paris", "Berlin"]
   expect release.holders["Berlin"].files.keys() == ["base.rtb", "de.rtb"]
   expect release.names() == Map.of_pairs([(1, "a")])
@@ -38,7 +36,7 @@ test "a release has each device's files" {
 }
 
 test "a piece has to be whole, and of the listed size" {
-  var saved = folder()
+  var saved = saved_folder()
   saved.rows[2].bytes = 1000
   size = saved.files["base.rtb"].size
   expect saved.fault()
@@ -48,20 +46,20 @@ test "a piece has to be whole, and of the listed size" {
 }
 
 test "a piece has to be the one that its name says" {
-  var saved = folder()
+  var saved = saved_folder()
   name = each("base.rtb", "fr.rtb")
   saved.put(name, each(copy saved.files["de.rtb"], encode(none, source.parse(two_languages))))
   expect saved.fault() == Fault { file: name, message: "this isn't the piece that its name says" }
 }
 
 test "every device needs the base" {
-  var saved = folder()
+  var saved = saved_folder()
   _ = saved.rows.remove(2)
   expect saved.fault() == Fault { file: "downloads.csv", message: "Berlin isn't given the base" }
 }
 
 test "the pieces have to come from one split, and fit their base" {
-  var saved = folder(), piece = Table {}
+  var saved = saved_folder(), piece = Table {}
   key = parse_config("de")
   saved.put("de.rtb", encode(PieceTag { key, split_id: 8 }, piece))
   expect saved.fault() == Fault { file: none, message: "these pieces come from different splits" }

@@ -1,6 +1,7 @@
 import random
 import ./bundle { split_id_of }
 import ./devices
+import ./folder { FakeFolder }
 import ./shipment { ship }
 import ./source
 
@@ -8,7 +9,7 @@ fn release_of(text: Str, device_list: Str) -> Release {
   listed = devices.parse(device_list)
   split_id = split_id_of(text, listed.map(entry => entry.device))
   shipment = ship(source.parse(text), listed, split_id)
-  Release(shipment.rows, shipment.bundle.files)
+  Release(shipment.rows, FakeFolder.of(shipment))
 }
 
 const greetings = """
