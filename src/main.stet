@@ -192,10 +192,8 @@ fn resolve_files(files: Files, qualifiers: Str) {
 }
 
 fn update_devices(old_folder: cli.File, new_folder: cli.File, out: cli.File?) {
-  // Only real names are ever compared, so no hidden one is reported as a change.
-  claim before plan(held, next) {
-    not held.lacks_real_names() and not next.lacks_real_names() and are_sound_names(next.names())
-  }
+  // The real names are sound, which is all that `plan` needs to catch every changed number.
+  claim before plan(_, next) { are_sound_names(next.real_names()) }
 
   // Nothing is saved or reported unless there's a plan, so never if a number has changed.
   claim before save_update(_, saved) {
@@ -236,10 +234,8 @@ fn apply_patch(piece: cli.File, patch: cli.File, out: cli.File) {
 
 // ## Input and output
 
-fn read_bytes(file: cli.File) -> List<u8> { read_path(file.path()) }
-
-fn read_path(path: Path) -> List<u8> {
-  io.read(path) catch e { fail cant_read(e) }
+fn read_bytes(file: cli.File) -> List<u8> {
+  io.read(file.path()) catch e { fail cant_read(e) }
 }
 
 fn read_table(file: cli.File) -> TableFile { load_table(file, read_bytes(file)) }
@@ -256,44 +252,13 @@ fn read_devices(file: cli.File) -> List<Listed> {
 }
 
 fn read_release(folder: cli.File) -> Release {
-  contents = read_path("{folder.path()}/{download_list_name}")
-  rows = download_list.parse(as_text(contents)) catch e {
-    fail invalid_in(folder, download_list_name, "{e}")
-  }
-
-  var release = Release(rows, DiskFolder { path: folder.path() }) catch e {
+  Release.read(DiskFolder { path: folder.path() }) catch e {
     fail match e {
       io.Error(error) => cant_read(error)
       Fault(Fault { file: some(name), message }) => invalid_in(folder, name, message)
       Fault(Fault { file: none, message }) => invalid(folder, message)
     }
   }
-
-  // Hidden names always agree with their numbers, so comparing them would show nothing.
-  if release.hides_names() { release.set_real_names(read_name_list(folder, release)) }
-  release
-}
-
-fn read_name_list(folder: cli.File, release: Release) -> Map<Id, Text> {
-  contents = read_if_there(folder, name_list_name) else fail invalid(
-    folder,
-    "the names are hidden, so numbers can't be checked without {name_list_name}",
-  )
-
-  names = name_list.parse(as_text(contents), release.shown_names().keys()) catch e {
-    fail invalid_in(folder, name_list_name, "{e}")
-  }
-
-  checksum = read_if_there(folder, checksum_name)
-  name_list.check_origin(names, release.split_id(), checksum) catch e {
-    fail invalid_in(folder, name_list_name, e.message)
-  }
-
-  names
-}
-
-fn read_if_there(folder: cli.File, name: Str) -> List<u8>? {
-  DiskFolder { path: folder.path() }.read_if_there(name) catch e { fail cant_read(e) }
 }
 
 type DiskFolder { path: Path }

@@ -5,10 +5,12 @@ import ./download_list { Download, download_list_name }
 import ./folder { Fault, Folder }
 import ./hidden_names { look_hidden }
 import ./install { Misfit, install_files }
-import ./pieces { Piece, read_pieces }
+import ./lines { as_text }
+import ./name_list { checksum_name, name_list_name }
+import ./pieces { Piece, is_loaded, read_pieces }
 import ./resources { Id, Table }
 import ./soundness { are_sound_names }
-import ./split { base }
+import ./table_file { TableFile }
 
 // What the download list says of one device.
 pub data Holder { device: Device, files: Set<Text> }
@@ -16,7 +18,7 @@ pub data Holder { device: Device, files: Set<Text> }
 pub type Release {
   pub readonly holders: Map<Text, Holder>,  // By the device's name, in the list's order.
   pub readonly pieces: Map<Text, Piece>,    // By the file's name, even if no row has it.
-  listed_names: Map<Id, Text>? = none,      // From names.csv, if the base hides them.
+  name_list: Map<Id, Text>?,                // The real names, if the base hides them.
 }
   claim every _, holder in @holders {
     every name in holder.files { @pieces.has(name) }
@@ -24,7 +26,10 @@ pub type Release {
 
   claim every _, holder in @holders { are_enough(holder.files, @pieces, holder.device) }
   claim every name, _ in @pieces { name.ends_with(".rtb") }
-  claim @pieces.has(base_name)
+
+  // So a hidden name is never taken for a real one.
+  claim @pieces.get(base_name) is some(base)
+    and (@name_list is not none) == look_hidden(base.file.resources.names)
 
 // Given all of these pieces, the device would select a variant from the one with this name.
 pub spec fn selects_from(pieces: Map<Text, Piece>, device: Device, name: Text) -> Bool {
@@ -53,16 +58,93 @@ pub spec fn Release.file_for(self, device_name: Str, name: Str) -> List<u8>? {
   if holder.files.has(name) { @pieces.get(name)?.contents } else { none }
 }
 
-pub fn Release.new(rows: [Download], folder: any Folder) -> Release {
-  claim if succeeds { are_sound_names(result.names()) }
+// Every resource's name as a device has it, by its number.
+pub fn Release.shown_names(self) -> read Map<Id, Text> { @pieces[base_name].file.resources.names }
 
-  assemble(rows, read_pieces(folder, rows))
+// Every resource's name as the table's source has it, by its number.
+pub fn Release.real_names(self) -> read Map<Id, Text> {
+  if @name_list is some(names) { names } else { @shown_names() }
+}
+
+pub fn Release.hides_names(self) -> Bool { @name_list is not none }
+
+// What a device has once it's installed its files.
+pub fn Release.installed(self, files: [Text]) -> Table {
+  install_files(files.map(name => @pieces[name].file)) catch _ {
+    panic("a device's files were checked")
+  }
+}
+
+// ## Reading
+
+pub fn Release.read(folder: any Folder) -> Release {
+  claim if succeeds { are_sound_names(result.real_names()) }
+
+  // Each piece is what its file held.
+  claim if succeeds {
+    any pieces.load_pieces(named, strays) returned _ {
+      every name, piece in result.pieces {
+        is_loaded(name, piece)
+          and (named.get(name) == piece.contents or strays.get(name) == piece.contents)
+      }
+    }
+  }
+
+  contents = folder.read(download_list_name)
+  rows = download_list.parse(as_text(contents)) catch e {
+    fail Fault { file: download_list_name, message: "{e}" }
+  }
+
+  assemble(folder, rows, read_pieces(folder, rows))
 }
 
 // This is apart from loading, since a type's claims may not rest on those of `load`.
-fn assemble(rows: [Download], take pieces: Map<Text, Piece>) -> Release {
+fn assemble(folder: any Folder, rows: [Download], take pieces: Map<Text, Piece>) -> Release {
   require not rows.is_empty(), pieces.all((name, _) => name.ends_with(".rtb"))
   claim if succeeds { identical(result.pieces, old pieces) }
+  claim if succeeds and result.hides_names() { are_sound_names(result.real_names()) }
+
+  holders = holders_of(rows, pieces)
+
+  // No two pieces share a variant, so if they all fit together, so do the base and any of the rest.
+  check_downloads(holders, pieces, install_all(pieces))
+  names = read_name_list(folder, pieces[base_name].file)
+  Release { holders, pieces, name_list: names }
+}
+
+// Hidden names always agree with their numbers, so a base that has them needs its real ones too.
+fn read_name_list(folder: any Folder, base: TableFile) -> Map<Id, Text>? {
+  claim if succeeds { (result is not none) == look_hidden(base.resources.names) }
+  claim if succeeds and result is some(names) { are_sound_names(names) }
+
+  if not look_hidden(base.resources.names) { return none }
+  contents = folder.read_if_there(name_list_name) else fail Fault {
+    file: none,
+    message: "the names are hidden, so numbers can't be checked without {name_list_name}",
+  }
+
+  names = name_list.parse(as_text(contents), base.resources.names.keys()) catch e {
+    fail Fault { file: name_list_name, message: "{e}" }
+  }
+
+  split_id = base.tag?.split_id else panic("the base was checked to be a piece")
+  checksum = folder.read_if_there(checksum_name)
+  name_list.check_origin(names, split_id, checksum) catch e {
+    fail Fault { file: name_list_name, message: e.message }
+  }
+
+  names
+}
+
+// ## Checking the download list against the pieces
+
+fn holders_of(rows: [Download], pieces: Map<Text, Piece>) -> Map<Text, Holder> {
+  claim if succeeds and not rows.is_empty() { pieces.has(base_name) }
+  claim if succeeds {
+    every _, holder in result {
+      every name in holder.files { pieces.has(name) }
+    }
+  }
 
   var holders = Map<Text, Holder>()
   for at, row in rows {
@@ -89,9 +171,7 @@ fn assemble(rows: [Download], take pieces: Map<Text, Piece>) -> Release {
     }
   }
 
-  // No two pieces share a variant, so if they all fit together, so do the base and any of the rest.
-  check_downloads(holders, pieces, install_all(pieces))
-  Release { holders, pieces }
+  holders
 }
 
 fn install_all(pieces: Map<Text, Piece>) -> Table {
@@ -167,29 +247,4 @@ fn has_any_of(piece: Table, configs: Set<Config>) -> Bool {
   }
 
   piece.sections.any((config, section) => configs.has(config) and not section.is_empty())
-}
-
-pub fn Release.split_id(self) -> u64 {
-  @pieces[base_name].file.tag?.split_id else panic("the base was checked to be a piece")
-}
-
-// Every resource's name as a device has it, by its number.
-pub fn Release.shown_names(self) -> read Map<Id, Text> { @pieces[base_name].file.resources.names }
-
-// Every resource's real name, unless the release lacks those.
-pub fn Release.names(self) -> read Map<Id, Text> {
-  if @listed_names is some(names) { names } else { @shown_names() }
-}
-
-pub fn Release.hides_names(self) -> Bool { look_hidden(@shown_names()) }
-
-pub spec fn Release.lacks_real_names(self) -> Bool { @listed_names is none and @hides_names() }
-
-pub fn Release.set_real_names(edit self, take names: Map<Id, Text>) { @listed_names = names }
-
-// What a device has once it's installed its files.
-pub fn Release.installed(self, files: [Text]) -> Table {
-  install_files(files.map(name => @pieces[name].file)) catch _ {
-    panic("a device's files were checked")
-  }
 }

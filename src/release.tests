@@ -21,16 +21,15 @@ fn FakeFolder.put(edit self, name: Str, contents: [u8]) {
 }
 
 fn FakeFolder.fault(self) -> Fault? {
-  _ = Release(@rows, self) catch Fault(fault) { return fault }
+  _ = Release.read(self) catch Fault(fault) { return fault }
   none
 }
 
 test "a release has each device's files" {
-  saved = saved_folder()
-  release = Release(saved.rows, saved)
+  release = Release.read(saved_folder())
   expect release.holders.keys() == ["Paris", "Berlin"]
   expect release.holders["Berlin"].files.keys() == ["base.rtb", "de.rtb"]
-  expect release.names() == Map.of_pairs([(1, "a")])
+  expect release.real_names() == Map.of_pairs([(1, "a")])
   expect release.installed(["base.rtb", "de.rtb"])
     == source.parse(two_languages.trim_suffix("\nfr = \"Payer\""))
 }

@@ -43,8 +43,8 @@ pub spec fn leads(
 
 pub fn plan(before: Release, after: Release) -> Update {
   // There's an update just when no name has another number, and no number another name.
-  claim if are_sound_names(after.names()) {
-    succeeds == numbers_agree(before.names(), after.names())
+  claim if are_sound_names(after.real_names()) {
+    succeeds == numbers_agree(before.real_names(), after.real_names())
   }
 
   // A device that has its old files and follows its rows ends with exactly its new files.
@@ -70,7 +70,7 @@ pub fn plan(before: Release, after: Release) -> Update {
     }
   }
 
-  lines = renumbered(before.names(), after.names())
+  lines = renumbered(before.real_names(), after.real_names())
   if not lines.is_empty() { fail Renumbered { lines } }
 
   shortcuts = shortcuts_between(before, after)

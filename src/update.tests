@@ -8,8 +8,7 @@ import ./source
 fn release_of(text: Str, device_list: Str) -> Release {
   listed = devices.parse(device_list)
   split_id = split_id_of(text, listed.map(entry => entry.device))
-  shipment = ship(source.parse(text), listed, split_id)
-  Release(shipment.rows, FakeFolder.of(shipment))
+  Release.read(FakeFolder.of(ship(source.parse(text), listed, split_id)))
 }
 
 const greetings = """
