@@ -81,12 +81,14 @@ table Trouble   | exit_code: u8 {
   cant_write    | 3
 }
 
-type Failure { trouble: Trouble, message: Text }
+// Most failures have one line, but some have one for each device or resource that's at fault.
+type Failure { trouble: Trouble, lines: List<Text> }
 
 fn main() -> u8 {
   command = cli.read<Command>("ressplit") catch e { return cli.report(e) }
   run(command) catch failure {
-    return io.report(failure.trouble.exit_code, "ressplit: {system.unquoted_line(failure.message)}")
+    for line in failure.lines { Log.line("ressplit: {system.unquoted_line(line)}") }
+    return failure.trouble.exit_code
   }
 
   0
@@ -110,7 +112,7 @@ fn compile(file: cli.File, out: cli.File) {
   whole = source.parse(as_text(contents)) catch e { fail invalid(file, "{e}") }
   is_source = io.is_same_file(file.path(), out.path()) catch e { fail cant_write("{e}") }
   if is_source {
-    fail Failure { trouble: :usage, message: "--out would replace the source" }
+    fail Failure { trouble: :usage, lines: ["--out would replace the source"] }
   }
 
   io.save(out.path(), table_file.encode(none, whole)) catch e { fail cant_write("{e}") }
@@ -159,8 +161,7 @@ fn split_table(whole_file: cli.File, list_file: cli.File, options: SplitOptions)
 
   missing = report.missing_values(whole, targets)
   if not missing.is_empty() and not options.allow_missing {
-    for line in missing { io.print_error("ressplit: {line}") }
-    fail Failure { trouble: :invalid_input, message: "--allow-missing splits anyway" }
+    fail Failure { trouble: :invalid_input, lines: missing + ["--allow-missing splits anyway"] }
   }
 
   // The warnings keep the real names, so they're made first.
@@ -181,11 +182,11 @@ fn split_table(whole_file: cli.File, list_file: cli.File, options: SplitOptions)
 
 fn resolve_files(files: Files, qualifiers: Str) {
   device = parse_device(qualifiers) catch e {
-    fail Failure { trouble: :usage, message: "--device: {e}" }
+    fail Failure { trouble: :usage, lines: ["--device: {e}"] }
   }
 
   installed = install_files(files.map(read_table)) catch Misfit(e) {
-    fail Failure { trouble: :invalid_input, message: e.message }
+    fail Failure { trouble: :invalid_input, lines: [e.message] }
   }
 
   print(listing.resolved_text(installed, device))
@@ -207,11 +208,7 @@ fn update_devices(old_folder: cli.File, new_folder: cli.File, out: cli.File?) {
 
   before = read_release(old_folder)
   after = read_release(new_folder)
-  planned = plan(before, after) catch e {
-    last = e.lines.size - 1
-    for line in e.lines[..last] { io.print_error("ressplit: {line}") }
-    fail Failure { trouble: :invalid_input, message: e.lines[last] }
-  }
+  planned = plan(before, after) catch e { fail Failure { trouble: :invalid_input, lines: e.lines } }
 
   if out is some(folder) { save_update(folder, planned) }
   print(update_report.summary(before, after, planned))
@@ -316,14 +313,14 @@ fn print(text: Str) {
 fn warn(warning: Str) { io.print_error("ressplit: warning: {warning}") }
 
 fn invalid(file: cli.File, message: Str) -> Failure {
-  Failure { trouble: :invalid_input, message: "{file.text()}: {message}" }
+  Failure { trouble: :invalid_input, lines: ["{file.text()}: {message}"] }
 }
 
 fn invalid_in(folder: cli.File, name: Str, message: Str) -> Failure {
   path = "{folder.text().trim_suffix("/")}/{name}"
-  Failure { trouble: :invalid_input, message: "{path}: {message}" }
+  Failure { trouble: :invalid_input, lines: ["{path}: {message}"] }
 }
 
-fn cant_read(error: io.Error) -> Failure { Failure { trouble: :cant_read, message: "{error}" } }
+fn cant_read(error: io.Error) -> Failure { Failure { trouble: :cant_read, lines: ["{error}"] } }
 
-fn cant_write(message: Str) -> Failure { Failure { trouble: :cant_write, message } }
+fn cant_write(message: Str) -> Failure { Failure { trouble: :cant_write, lines: [message] } }
