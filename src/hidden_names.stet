@@ -42,6 +42,26 @@ pub spec fn differ_only_in_names(a: Table, b: Table) -> Bool {
   identical(a.sections, b.sections) and every id: Id { a.names.has(id) == b.names.has(id) }
 }
 
+// `shipped` is the whole table, with its real names unless they're to be hidden.
+pub spec fn is_shipped_as(whole: Table, shipped: Table, hides_names: Bool) -> Bool {
+  differ_only_in_names(shipped, whole)
+    and if hides_names {
+      hides(shipped.names, whole.names)
+    } else {
+      identical(shipped.names, whole.names)
+    }
+}
+
+// Returns the table that devices get their pieces from, and the real names if it no longer has
+// them.
+pub fn table_to_ship(take whole: Table, hides_names: Bool) -> (Table, Map<Id, Text>?) {
+  claim is_shipped_as(old whole, result.0, hides_names)
+
+  if not hides_names { return (whole, none) }
+  Table { names, sections } = take whole
+  (Table { names: hide(names), sections }, names)
+}
+
 // Each listed device downloads the same pieces, which have the same variants under the same
 // numbers.
 pub proof fn names_dont_change_downloads(a: Table, b: Table, devices: [Device], device: Device) {

@@ -4,10 +4,11 @@ import file_trees
 import io
 import system
 import ./bundle { split_id_of }
+import ./config { Device }
 import ./devices { Listed }
 import ./download_list { csv_text, download_list_name }
 import ./folder { Fault, Folder }
-import ./hidden_names { differ_only_in_names, hide, hides }
+import ./hidden_names { is_shipped_as, table_to_ship }
 import ./install { Misfit, install, install_files }
 import ./lines { as_text }
 import ./listing
@@ -17,7 +18,7 @@ import ./qualifiers { parse_device }
 import ./release { Release }
 import ./report
 import ./resolve { has_every_value }
-import ./resources { Id }
+import ./resources { Id, Table }
 import ./shipment { Shipment, ship }
 import ./soundness { are_sound_names, is_sound }
 import ./source
@@ -119,29 +120,18 @@ fn compile(file: cli.File, out: cli.File) {
 }
 
 fn split_table(whole_file: cli.File, list_file: cli.File, options: SplitOptions) {
-  // Unless it's allowed, nothing is shipped that leaves a listed device without a value.
-  claim before ship(whole, listed, _) {
+  // What's shipped is the table that was given, with no real name if they're to be hidden. Unless
+  // it's allowed, that leaves no listed device without a value.
+  claim before ship(shipped, listed, _) {
     any load_table(_, _) returned given {
-      differ_only_in_names(whole, given.resources)
+      is_shipped_as(given.resources, shipped, options.hide_names)
         and (options.allow_missing
           or every entry in listed { has_every_value(given.resources, entry.device) })
     }
   }
 
-  // What's shipped is the table that was given, with no real name if they're to be hidden.
-  claim before ship(whole, _, _) {
-    any load_table(_, _) returned given {
-      differ_only_in_names(whole, given.resources)
-        and if options.hide_names {
-          hides(whole.names, given.resources.names)
-        } else {
-          identical(whole.names, given.resources.names)
-        }
-    }
-  }
-
   claim before save_shipment(_, saved, _, _) {
-    any ship(_, _, _) returned shipped { identical(saved, shipped) }
+    any ship(_, _, _) returned shipment { identical(saved, shipment) }
   }
 
   claim before print(_) { ship returned _ }
@@ -150,34 +140,30 @@ fn split_table(whole_file: cli.File, list_file: cli.File, options: SplitOptions)
   claim never uses Stdout except [print]
 
   contents = read_bytes(whole_file)
-  loaded = load_table(whole_file, contents)
-  if loaded.tag is not none {
-    fail invalid(whole_file, "this is a piece, and not a whole table")
-  }
-
-  var whole = take loaded.resources
+  whole = load_whole_table(whole_file, contents)
   listed = read_devices(list_file)
   targets = listed.map(entry => entry.device)
+  warnings = check_values(whole, targets, options.allow_missing)
 
-  missing = report.missing_values(whole, targets)
-  if not missing.is_empty() and not options.allow_missing {
-    fail Failure { trouble: :invalid_input, lines: missing + ["--allow-missing splits anyway"] }
-  }
-
-  // The warnings keep the real names, so they're made first.
-  unlisted = report.unlisted_warning(whole)
-  var real_names: Map<Id, Text>? = none
-  if options.hide_names {
-    hidden = hide(whole.names)
-    real_names = replace(edit whole.names, hidden)
-  }
-
+  (shipped, real_names) = table_to_ship(whole, options.hide_names)
   split_id = split_id_of(contents, targets)
-  shipment = ship(whole, listed, split_id)
+  shipment = ship(shipped, listed, split_id)
+
   if options.out is some(folder) { save_shipment(folder, shipment, split_id, real_names) }
-  print(report.summary(whole, contents.size, listed, shipment.bundle))
-  for warning in missing { warn(warning) }
-  if unlisted is some(warning) { warn(warning) }
+  print(report.summary(shipped, contents.size, listed, shipment.bundle))
+  for warning in warnings { warn(warning) }
+}
+
+// Refuses a table that leaves a device without a value, unless that's allowed. Returns the
+// warnings.
+fn check_values(whole: Table, targets: [Device], allows_missing: Bool) -> List<Text> {
+  var lines = report.missing_values(whole, targets)
+  if not lines.is_empty() and not allows_missing {
+    fail Failure { trouble: :invalid_input, lines: lines + ["--allow-missing splits anyway"] }
+  }
+
+  if report.unlisted_warning(whole) is some(line) { lines.push(line) }
+  lines
 }
 
 fn resolve_files(files: Files, qualifiers: Str) {
@@ -239,6 +225,12 @@ fn read_table(file: cli.File) -> TableFile { load_table(file, read_bytes(file)) 
 
 fn load_table(file: cli.File, contents: [u8]) -> TableFile {
   table_file.load(contents) catch e { fail invalid(file, "{e}") }
+}
+
+fn load_whole_table(file: cli.File, contents: [u8]) -> Table {
+  loaded = load_table(file, contents)
+  if loaded.tag is not none { fail invalid(file, "this is a piece, and not a whole table") }
+  loaded.resources
 }
 
 fn read_devices(file: cli.File) -> List<Listed> {
