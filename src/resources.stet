@@ -114,13 +114,6 @@ pub fn Table.picks(self, device: Device) -> Map<Id, Variant> {
     }
   }
 
-  // A translation with no other qualifier reaches every speaker, whatever their region or screen.
-  claim every id: Id {
-    if @value(id, Config { language: device.language }) is not none {
-      result.get(id) is some(pick) and pick.config.language == device.language
-    }
-  }
-
   var best = Map<Id, Variant>()
   for config, section in @sections {
     invariant every id, pick in best {

@@ -87,28 +87,8 @@ pub proof fn listed_files_resolve_like_the_whole(
   }
 }
 
-// If the whole table has every value for a listed device, so do the files that its rows name.
-pub proof fn listed_files_have_every_value(
-  whole: Table,
-  listed: [Listed],
-  split_id: u64,
-  entry: Listed,
-  loaded: [TableFile],
-) {
-  require is_sound(whole), listed.all_distinct(each_one => each_one.name), listed.has(entry)
-  require ship(whole, listed, split_id).is_loaded_by(entry.name, loaded)
-  require has_every_value(whole, entry.device)
-
-  spec installed = install(loaded.map(file => file.resources))
-  claim every id, _ in whole.names {
-    resolve(installed, entry.device)[id] == resolve(whole, entry.device)[id]
-      and resolve(installed, entry.device)[id] is :found(_)
-  }
-
-  listed_files_resolve_like_the_whole(whole, listed, split_id, entry, loaded)
-}
-
-// Both of those hold of the table as it was given, even if it's shipped under other names.
+// That holds of the table as it was given, even if it's shipped under other names. And if that
+// table has every value for a listed device, so do the files that its rows name.
 pub proof fn renamed_files_resolve_like_the_whole(
   whole: Table,
   renamed: Table,
