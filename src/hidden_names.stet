@@ -1,9 +1,9 @@
 // Keeping the resources' real names out of what a phone downloads.
 import ./config { Config, Device, unqualified }
 import ./install { enough_resolves_the_same }
-import ./resolve { Outcome, has_every_value, resolve, resolves_to }
-import ./resources { Id, Table, Variant }
-import ./soundness { are_sound_names, is_name, is_sound }
+import ./resolve { resolve }
+import ./resources { Id, Table }
+import ./soundness { are_sound_names, is_name }
 import ./split { Split, home_of, split }
 
 part proofs/hidden_names

@@ -3,7 +3,7 @@ import ./config { Config, Device }
 import ./resolve { Outcome, leads_to, resolve, resolves_to, same_picks_lead_to_the_same }
 import ./resources { Id, Section, Table, Variant }
 import ./soundness { check_sound, is_sound }
-import ./split { Split, home_of, split }
+import ./split { Split, split }
 import ./table_file { TableFile, belong_together, check_together }
 
 part proofs/install

@@ -8,7 +8,7 @@ import ./install { install, download_is_sound, is_download, pieces_resolve_like_
 import ./resolve { has_every_value, resolve }
 import ./resources { Id, Table }
 import ./soundness { is_sound, part_with_all_names_is_sound }
-import ./split { Split, base, home_of, split }
+import ./split { Split, base, split }
 import ./table_file {
   PieceTag, TableFile, belong_together, is_file_of, is_piece_for, is_valid_file, reads_as,
 }

@@ -5,7 +5,7 @@ import crc
 import ./config { Config }
 import ./pool { Packed, pack }
 import ./resources { Id, Table }
-import ./soundness { check_sound, is_sound, part_with_all_names_is_sound }
+import ./soundness { check_sound, is_sound }
 import ./split { base, home_of }
 
 part proofs/table_file
