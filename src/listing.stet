@@ -4,7 +4,7 @@ import printf
 import ./config { Device }
 import ./qualifiers { config_text }
 import ./resolve { resolve }
-import ./resources { Id, Table, Value }
+import ./resources { Id, Table, Value, id_text }
 
 // Writes a table as source text, in order of number. Only the base has names, so an optional piece
 // is written with numbers alone.
@@ -41,8 +41,6 @@ pub fn resolved_text(resources: Table, device: Device) -> Text {
 
   text
 }
-
-pub fn id_text(id: Id) -> Text { "0x{id.hex(8)}" }
 
 pub fn name_of(resources: Table, id: Id) -> Text {
   printf.replace_control_chars(resources.names.get(id) else return id_text(id))

@@ -3,8 +3,7 @@
 import crc
 import ./csv_list { ListReader, write_csv }
 import ./lines { LineError }
-import ./listing { id_text }
-import ./resources { Id }
+import ./resources { Id, id_text }
 import ./soundness { are_sound_names, is_name }
 
 pub const name_list_name = "names.csv"

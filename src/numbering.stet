@@ -1,6 +1,5 @@
 // Resources may come and go between releases, but an app's code has their numbers compiled in.
-import ./listing { id_text }
-import ./resources { Id }
+import ./resources { Id, id_text }
 import ./soundness { are_sound_names }
 
 // An old and a new resource have the same number just when they have the same name.

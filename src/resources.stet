@@ -5,6 +5,8 @@ import ./preferences { comes_before, fits, is_in_419 }
 // A resource's number, which an app's code has compiled in.
 pub type Id = u32
 
+pub fn id_text(id: Id) -> Text { "0x{id.hex(8)}" }
+
 pub type Value =
   | label(Text)
   | color(u32)  // Red, green, blue and alpha, from the highest byte down.

@@ -1,7 +1,7 @@
 // What makes a table sound. A checksum only shows that a file is as its writer left it, so a reader
 // checks this too.
 import ./config { Config }
-import ./resources { Id, Section, Table, Value }
+import ./resources { Id, Section, Table, Value, id_text }
 
 // Each name is valid and has one number, and each number that a variant uses has a name.
 pub spec fn is_sound(resources: Table) -> Bool {
@@ -34,9 +34,9 @@ pub type Flaw = invalid_name(Id) | repeated_name(Text) | unnamed(Id)
 pub Flaw is Shown {
   fn text(self) -> Text {
     match self {
-      :invalid_name(id) => "0x{id.hex(8)} has an invalid name"
+      :invalid_name(id) => "{id_text(id)} has an invalid name"
       :repeated_name(name) => "two resources are named {name}"
-      :unnamed(id) => "0x{id.hex(8)} is used, but has no name"
+      :unnamed(id) => "{id_text(id)} is used, but has no name"
     }
   }
 }
