@@ -50,9 +50,7 @@ None.
   group and access list aren't kept, and it can't be given as `.` or by a link to it.
 
 ### Tables and pieces
-- Every command refuses a piece that holds another piece's variants or the base's names, and a whole
-  table or a base that isn't sound, with exit code 1. An optional piece's numbers are only checked
-  along with its base.
+- An optional piece's numbers are only checked along with its base, so `dump` doesn't check them.
 - Two splits have the same id if they have the same table, and the same qualifiers in the same order.
   The devices' names and `--hide-names` make no difference to it.
 - `resolve` ignores a repeated piece. If two differ, as a hidden base and a plain one do, or a piece
@@ -78,9 +76,9 @@ None.
   device, and exits with 2 if it can't, or can't list the folder. It passes over folders, pipes, and
   links that lead nowhere or out of the folder. Of the devices that lack a piece it names the first
   in the list, with the first such piece by name.
-- `names.csv` is only read if the base hides its names, and `names.crc` after it. Either one that's
-  there but can't be read gives exit code 2. The list is refused unless it has the heading and then a
-  row for each of the base's numbers, in order, with a valid name of its own.
+- `names.csv` is only read if the base hides its names, and `names.crc` after it. The list is refused
+  unless it has the heading and then a row for each of the base's numbers, in order, with a valid
+  name of its own.
 - `names.crc` covers the list's rows, so other line endings or quotes make no difference. One from
   another split is refused even if the rows are the same.
 - A release with no resources neither hides names nor has real ones, so `update` doesn't warn of it.
