@@ -27,7 +27,7 @@ pub type Release {
   claim every _, holder in @holders { are_enough(holder.files, @pieces, holder.device) }
   claim every name, _ in @pieces { name.ends_with(".rtb") }
 
-  // So a hidden name is never taken for a real one.
+  // A base that hides its names always comes with its real ones, so no hidden one is ever compared.
   claim @pieces.get(base_name) is some(base)
     and (@name_list is not none) == look_hidden(base.file.resources.names)
 
